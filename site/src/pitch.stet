@@ -1,0 +1,120 @@
+// A canopy as it's pitched now, and the one way to change it.
+import ./balance { Rope, is_balanced }
+import ./balance_proofs { balance_is_unique }
+import ./field { Hole, Move, Wind }
+import ./shape { Shape, is_too_long }
+import ./web { Web }
+
+pub type Refusal = occupied(peg: Int) | overstrained(ropes: List<Rope>)
+
+pub type Pitch {
+  pub readonly web: Web,
+  pub readonly wind: Wind,
+  pub readonly pegs: List<Hole>,
+  pub readonly shape: Shape,
+}
+  // No two pegs share a hole.
+  claim every later in 0..@pegs.size {
+    every earlier in 0..later { @pegs[earlier] != @pegs[later] }
+  }
+  claim is_settled(@shape, @web, @wind, @pegs)
+  claim every rope in @web.ropes { not is_too_long(@shape, rope) }
+
+// Each peg is in its hole, and each knot is at the average of its ties, shifted by the wind.
+spec fn is_settled(shape: Shape, web: Web, wind: Wind, pegs: [Hole]) -> Bool {
+  pegs.size == web.peg_count
+    and shape.tenth == web.scale
+    and is_balanced(web.ties, web.peg_count, shape.xs, wind.x * shape.tenth)
+    and is_balanced(web.ties, web.peg_count, shape.ys, wind.y * shape.tenth)
+    and every peg, hole in pegs {
+      shape.xs[peg] == hole.x * 10 * shape.tenth and shape.ys[peg] == hole.y * 10 * shape.tenth
+    }
+}
+
+fn settle(web: Web, wind: Wind, pegs: [Hole]) -> Shape {
+  require pegs.size == web.peg_count
+  claim is_settled(result, web, wind, pegs)
+
+  Shape {
+    xs: web.settle(pegs.map(hole => hole.x * 10), wind.x),
+    ys: web.settle(pegs.map(hole => hole.y * 10), wind.y),
+    tenth: web.scale,
+  }
+}
+
+// Gives none unless each of the web's pegs has a hole of its own, and every rope holds.
+pub fn Pitch.raise(take web: Web, wind: Wind, take pegs: List<Hole>) -> Pitch? {
+  if pegs.size != web.peg_count { return none }
+  for peg, hole in pegs {
+    if pegs[..peg].has(hole) { return none }
+  }
+
+  shape = settle(web, wind, pegs)
+  if web.ropes.any(rope => shape.overstrains(rope)) { return none }
+  Pitch { web, wind, pegs, shape }
+}
+
+// The shape that a move would give, whether or not it's allowed.
+pub fn Pitch.shape_after(self, move: Move) -> Shape {
+  require move.peg < @pegs.size
+  claim is_settled(result, @web, @wind, @pegs.with_item_at(move.peg, move.to))
+
+  var pegs = copy @pegs
+  pegs[move.peg] = move.to
+  settle(@web, @wind, pegs)
+}
+
+// Why a move would be refused, or none if it's allowed.
+pub fn Pitch.refusal(self, move: Move) -> Refusal? {
+  require move.peg < @pegs.size
+  spec is_taken = any peg in 0..@pegs.size { peg != move.peg and @pegs[peg] == move.to }
+  spec after = @shape_after(move)
+  claim (result is none)
+    == (not is_taken and every rope in @web.ropes { not is_too_long(after, rope) })
+  claim (result is some(:occupied(_))) == is_taken
+  claim if result is some(:overstrained(ropes)) {
+    ropes == @web.ropes.filter(rope => is_too_long(after, rope))
+  }
+
+  if @pegs.find(move.to) is some(peg) and peg != move.peg { return :occupied(peg) }
+  shape = @shape_after(move)
+  strained = @web.ropes.filter(rope => shape.overstrains(rope))
+  if strained.is_empty() { none } else { :overstrained(strained) }
+}
+
+// Makes the move, or else changes nothing and says why not.
+pub fn Pitch.make(edit self, move: Move) -> Refusal? {
+  require move.peg < @pegs.size
+  claim result == old @refusal(move)
+  claim if result is none {
+    @pegs == (old @pegs).with_item_at(move.peg, move.to)
+  } else {
+    identical(self, old self)
+  }
+
+  claim @web == old @web and @wind == old @wind
+
+  if @refusal(move) is some(refusal) { return refusal }
+  @shape = @shape_after(move)
+  @pegs[move.peg] = move.to
+  none
+}
+
+// The pitch that these moves lead to, or none if one of them is refused.
+pub fn Pitch.after(self, moves: [Move]) -> Pitch? {
+  var pitch = self
+  for move in moves {
+    if pitch.make(move) is not none { return none }
+  }
+
+  pitch
+}
+
+// Whatever moves led to two pitches, the same pegs and wind give them the same shape.
+pub proof fn move_order_never_matters(a: Pitch, b: Pitch) {
+  require a.web == b.web and a.wind == b.wind and a.pegs == b.pegs
+  claim a.shape == b.shape
+
+  balance_is_unique(a.web.ties, a.web.peg_count, a.shape.xs, b.shape.xs, a.wind.x * a.web.scale)
+  balance_is_unique(a.web.ties, a.web.peg_count, a.shape.ys, b.shape.ys, a.wind.y * a.web.scale)
+}

@@ -1,0 +1,44 @@
+const west_rope = Rope { from: 0, to: 2, limit: 25 }
+const east_rope = Rope { from: 2, to: 1, limit: 40 }
+
+// One knot between two pegs, at (2, 4) and (6, 4).
+pub fn hammock(wind: Wind = Wind {}) -> Pitch {
+  Pitch.raise(hammock_web(), wind, [Hole(2, 4), Hole(6, 4)]) else panic("the ropes hold")
+}
+
+fn hammock_web() -> Web {
+  Web.tie(2, 3, [west_rope, east_rope]) else panic("it's anchored")
+}
+
+test "a knot settles between its pegs, shifted by the wind" {
+  shape = hammock(wind: Wind { x: 1, y: -2 }).shape
+  expect (shape.xs[2], shape.ys[2]) == (41 * shape.tenth, 38 * shape.tenth)
+}
+
+test "a rope may reach its limit exactly, but no more" {
+  var pitch = hammock()
+  expect pitch.make(Move { peg: 1, to: Hole(5, 8) }) is none
+  expect pitch.make(Move { peg: 1, to: Hole(7, 5) }) == some(:overstrained([west_rope]))
+  expect pitch.pegs == [Hole(2, 4), Hole(5, 8)]
+}
+
+test "the wind can be what overstrains a rope" {
+  move = Move { peg: 1, to: Hole(7, 4) }
+  expect hammock(wind: Wind { x: -1 }).refusal(move) is none
+  expect hammock(wind: Wind { x: 1 }).refusal(move) == some(:overstrained([west_rope]))
+}
+
+test "a refusal names every rope that would be overstrained" {
+  refusal = hammock().refusal(Move { peg: 1, to: Hole(10, 0) })
+  expect refusal == some(:overstrained([west_rope, east_rope]))
+}
+
+test "a peg can't go in another's hole" {
+  expect hammock().refusal(Move { peg: 0, to: Hole(6, 4) }) == some(:occupied(1))
+}
+
+test "a canopy can't be raised against the rules" {
+  expect Pitch.raise(hammock_web(), Wind {}, [Hole(2, 4)]) is none
+  expect Pitch.raise(hammock_web(), Wind {}, [Hole(2, 4), Hole(2, 4)]) is none
+  expect Pitch.raise(hammock_web(), Wind {}, [Hole(2, 4), Hole(8, 4)]) is none
+}

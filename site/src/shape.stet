@@ -1,0 +1,31 @@
+// The exact position of every peg and knot, and the distances that the rules ask about.
+import ./balance { Rope, place }
+
+// Positions are fractions that share a denominator: `tenth` units make a tenth of a pace.
+pub data Shape { xs: List<Int>, ys: List<Int>, tenth: Int }
+
+pub spec fn is_too_long(shape: Shape, rope: Rope) -> Bool {
+  east = place(shape.xs, rope.to) - place(shape.xs, rope.from)
+  south = place(shape.ys, rope.to) - place(shape.ys, rope.from)
+  east * east + south * south > (rope.limit * shape.tenth) * (rope.limit * shape.tenth)
+}
+
+// A rope may be stretched to exactly its limit.
+pub fn Shape.overstrains(self, rope: Rope) -> Bool {
+  claim result == is_too_long(self, rope)
+
+  not is_within(@xs[rope.to] - @xs[rope.from], @ys[rope.to] - @ys[rope.from], rope.limit * @tenth)
+}
+
+// Whether a point is within so many tenths of a pace of where another shape of the same web has it.
+pub fn Shape.is_near(self, other: Shape, point: Int, tenths: Size) -> Bool {
+  claim if self == other { result }
+
+  is_within(@xs[point] - other.xs[point], @ys[point] - other.ys[point], tenths * @tenth)
+}
+
+fn is_within(east: Int, south: Int, reach: Int) -> Bool {
+  east * east + south * south <= reach * reach
+}
+
+expect is_within(3, -4, 5) and not is_within(30, 41, 50)
