@@ -1,14 +1,4 @@
-const west_rope = Rope { from: 0, to: 2, limit: 25 }
-const east_rope = Rope { from: 2, to: 1, limit: 40 }
-
-// One knot between two pegs, at (2, 4) and (6, 4).
-pub fn hammock(wind: Wind = Wind {}) -> Pitch {
-  Pitch.raise(hammock_web(), wind, [Hole(2, 4), Hole(6, 4)]) else panic("the ropes hold")
-}
-
-fn hammock_web() -> Web {
-  Web.tie(2, 3, [west_rope, east_rope]) else panic("it's anchored")
-}
+import ./hammock { east_rope, hammock, hammock_web, west_rope }
 
 test "a knot settles between its pegs, shifted by the wind" {
   shape = hammock(wind: Wind { x: 1, y: -2 }).shape

@@ -18,8 +18,14 @@ pub fn Shape.overstrains(self, rope: Rope) -> Bool {
 }
 
 // Whether a point is within so many tenths of a pace of where another shape of the same web has it.
+pub spec fn is_close(shape: Shape, other: Shape, point: Int, tenths: Size) -> Bool {
+  east = place(shape.xs, point) - place(other.xs, point)
+  south = place(shape.ys, point) - place(other.ys, point)
+  east * east + south * south <= (tenths * shape.tenth) * (tenths * shape.tenth)
+}
+
 pub fn Shape.is_near(self, other: Shape, point: Int, tenths: Size) -> Bool {
-  claim if self == other { result }
+  claim result == is_close(self, other, point, tenths)
 
   is_within(@xs[point] - other.xs[point], @ys[point] - other.ys[point], tenths * @tenth)
 }
