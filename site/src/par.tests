@@ -1,0 +1,74 @@
+// Checks that no campsite on the trail can be solved in fewer moves than its par.
+//
+// Trying every series of moves would take too long. So this first lists every layout that solves
+// the puzzle, and then tries only the moves that leave one of those within reach.
+import ./field { Hole, Move, all_holes, columns, rows }
+import ./pitch { Pitch }
+import ./puzzle { Puzzle, pole_reach }
+import ./trail { campsites }
+
+// Along one axis, every way to place the remaining pegs that leaves each marked knot near its pole.
+fn near_placings(puzzle: Puzzle, goal: [Int], extent: Int, placed: [Int]) -> List<List<Int>> {
+  web = puzzle.start.web
+  for knot in puzzle.marked {
+    var least = 0, most = 0
+    for peg, home in goal {
+      least += web.pulls[peg][knot] * 10 * ((placed.get(peg) else 0) - home)
+      most += web.pulls[peg][knot] * 10 * ((placed.get(peg) else (extent - 1)) - home)
+    }
+
+    if least > pole_reach * web.scale or most < -pole_reach * web.scale { return [] }
+  }
+
+  if placed.size == goal.size { return [placed.list()] }
+  var found = List<List<Int>>()
+  for next in 0..extent {
+    found.append(near_placings(puzzle, goal, extent, placed + [next]))
+  }
+
+  found
+}
+
+fn solving_layouts(puzzle: Puzzle) -> List<List<Hole>> {
+  all_ys = near_placings(puzzle, puzzle.goal.pegs.map(hole => Int(hole.y)), rows, [])
+  var layouts = List<List<Hole>>()
+  for xs in near_placings(puzzle, puzzle.goal.pegs.map(hole => Int(hole.x)), columns, []) {
+    for ys in all_ys {
+      pegs = List.filled_by(xs.size, peg => Hole(xs[peg], ys[peg]))
+      pitch = Pitch.raise(puzzle.start.web, puzzle.start.wind, pegs) else continue
+      if puzzle.is_solved_by(pitch) { layouts.push(pegs) }
+    }
+  }
+
+  layouts
+}
+
+fn pegs_left_to_move(pitch: Pitch, move: Move, layout: [Hole]) -> Int {
+  var count = 0
+  for peg, hole in pitch.pegs {
+    if layout[peg] != (if peg == move.peg { move.to } else { hole }) { count += 1 }
+  }
+
+  count
+}
+
+fn can_reach(pitch: Pitch, layouts: [List<Hole>], moves: Int) -> Bool {
+  if layouts.has(pitch.pegs) { return true }
+  for peg in 0..pitch.pegs.size {
+    for to in all_holes {
+      move = Move { peg, to }
+      in_reach = layouts.filter(layout => pegs_left_to_move(pitch, move, layout) < moves)
+      if in_reach.is_empty() { continue }
+      if pitch.after([move]) is some(next) and can_reach(next, in_reach, moves - 1) { return true }
+    }
+  }
+
+  false
+}
+
+test "par is the fewest moves that can solve each campsite" {
+  puzzle = campsites[each(0..campsites.size)].puzzle() else panic("it keeps the rules")
+  layouts = solving_layouts(puzzle)
+  expect can_reach(puzzle.start, layouts, puzzle.par())
+  expect not can_reach(puzzle.start, layouts, puzzle.par() - 1)
+}
