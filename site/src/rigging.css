@@ -1,0 +1,12 @@
+.rope { fill: none }
+.casing { stroke: #1b1a24b0 }
+.cord { stroke: #f1dfb4; transition: stroke 0.2s }
+.twist { stroke: #5a3a1866; stroke-dasharray: 0.7 2.3 }
+.taut .cord { stroke: var(--taut) }
+
+.footing { fill: #131c2bc0 }
+.ring { fill: none; stroke: currentColor; stroke-width: 3; stroke-dasharray: 2.6 1.4 }
+
+.knot { fill: #f1dfb4; stroke: #3a2c22; stroke-width: 2 }
+.marked-knot { color: var(--night) }
+.marked-knot > circle { stroke: var(--night); stroke-width: 2 }

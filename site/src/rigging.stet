@@ -1,0 +1,56 @@
+// The ropes, knots and poles.
+import icons { Icon }
+import ./balance { Rope }
+import ./game
+import ./marks { Mark }
+import ./point { Point, pace, points_of }
+import ./puzzle { pole_reach }
+
+const knot_radius = 13.0
+
+// A knot is over its pole just when it fits inside the pole's ring.
+const ring_radius = knot_radius + F64(pole_reach) * pace / 10.0
+
+pub view Ropes(points: [Point]) {
+  for i, rope in game.puzzle.start.web.ropes key i {
+    <Cord rope={rope} from={points[rope.from]} to={points[rope.to]}/>
+  }
+}
+
+// A rope gets thinner as it's stretched, and changes color near its limit.
+view Cord(rope: Rope, from: Point, to: Point) {
+  strain = from.distance(to) / (F64(rope.limit) * pace / 10.0)
+  width = max(6.5 - 4.0 * strain, 2.5)
+  path = "M{from.svg()} L{to.svg()}"
+
+  <g class="rope" class.taut={strain > 0.9}>
+    <path class="casing" d={path} stroke-width={width + 2.5}/>
+    <path class="cord" d={path} stroke-width={width}/>
+    <path class="twist" d={path} stroke-width={width} pathLength="60"/>
+  </g>
+}
+
+pub view Poles() {
+  live goal = points_of(game.puzzle.goal.shape)
+
+  for i, knot in game.puzzle.marked key i {
+    mark = Mark.all[i]
+    <g class="pole" transform="translate({@goal[knot].svg()})" style.color={mark.color}>
+      <circle class="footing" r={ring_radius + 4.0}/>
+      <circle class="ring" r={ring_radius + 1.5} pathLength="48"/>
+      <Icon name={mark.icon} x="-10" y="-10" width="20" height="20"/>
+    </g>
+  }
+}
+
+pub view Knots(points: [Point]) {
+  for knot in game.puzzle.start.pegs.size..points.size if not game.puzzle.marked.has(knot) {
+    <circle class="knot" transform="translate({points[knot].svg()})" r="6.5"/>
+  }
+  for i, knot in game.puzzle.marked key i {
+    <g class="marked-knot" transform="translate({points[knot].svg()})">
+      <circle r={knot_radius} fill={Mark.all[i].color}/>
+      <Icon name={Mark.all[i].icon} x="-9" y="-9" width="18" height="18"/>
+    </g>
+  }
+}
