@@ -4,12 +4,21 @@ with test_tabs
 
 test "the first campsite is drawn in balance" {
   tab = open_tab("/")
-  expect tab.texts(css(".peg")) == ["A", "B", "C"]
-  expect tab.count(css(".rope")) == 6
+  expect tab.texts(css(".peg")) == ["A", "B", "C", "D"]
+  expect tab.count(css(".rope")) == 8
 
-  // The pegs are at (180, 60), (600, 480) and (120, 480), and the middle knot is at their average.
-  expect tab.attribute(css(".marked-knot"), "transform") == "translate(300.0 340.0)"
-  expect tab.attribute(css(".pole"), "transform") == "translate(360.0 340.0)"
-  expect tab.count(css(`.cord[d="M180.0 60.0 L240.0 200.0"]`)) == 1
-  expect tab.count(css(`.cord[d="M240.0 200.0 L300.0 340.0"]`)) == 1
+  // The middle knot is at the pegs' average, (300, 300), and each corner is halfway to its peg.
+  expect tab.attribute(css(".marked-knot"), "transform") == "translate(330.0 210.0)"
+  expect tab.attribute(css(".pole"), "transform") == "translate(480.0 210.0)"
+  expect tab.count(css(`.cord[d="M360.0 120.0 L330.0 210.0"]`)) == 1
+  expect tab.count(css(`.cord[d="M330.0 210.0 L300.0 300.0"]`)) == 1
+}
+
+test "the cloth hangs from its knots, and the picnic is where the canopy should be" {
+  tab = open_tab("/")
+  hem = tab.attribute(css(".hem"), "d") else ""
+  expect ["210.0 210.0", "330.0 210.0", "450.0 390.0", "210.0 390.0"].all(
+    corner => hem.contains(corner)
+  )
+  expect tab.attribute(css(".picnic"), "transform") == "translate(360.0 300.0) rotate(-9)"
 }

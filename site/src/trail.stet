@@ -9,13 +9,13 @@ fn move(letter: u8, x: Column, y: Row) -> Move { Move { peg: letter - 'A', to: H
 pub const campsites: List<Campsite> = [
   Campsite {
     name: "First Peg",
-    tip: "Bring the sun knot over its pole. It goes only a third as far as the peg that you move.",
-    pattern: patterns.tripod,
-    guy_limit: 40,
-    line_limit: 40,
-    pegs: [Hole(2, 0), Hole(9, 7), Hole(1, 7)],
-    plan: [move('A', 5, 0)],
-    marked: [3],
+    tip: "Bring the sun knot over its pole. A knot goes only part of the way that a peg does.",
+    pattern: patterns.cross,
+    guy_limit: 33,
+    line_limit: 36,
+    pegs: [Hole(1, 1), Hole(5, 1), Hole(9, 7), Hole(1, 7)],
+    plan: [move('B', 9, 1)],
+    marked: [1],
   },
   Campsite {
     name: "Give and Take",
