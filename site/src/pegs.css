@@ -2,3 +2,14 @@
 .wood { fill: #e9b877; stroke: #5c3517; stroke-width: 3 }
 .grain { fill: none; stroke: #b47c3e; stroke-width: 1 }
 text { fill: #40220c; font: 700 18px var(--font-sans); text-anchor: middle }
+
+.peg { cursor: grab; outline: none }
+.peg[aria-disabled="true"] { cursor: default; opacity: 1 }
+.peg[aria-pressed="true"] { cursor: grabbing }
+.halo { fill: transparent }
+.peg:focus-visible .halo { stroke: var(--cream); stroke-width: 2 }
+
+.head { transition: scale 0.15s }
+.peg[aria-disabled="false"]:hover .head { scale: 1.08 }
+.peg[aria-pressed="true"] .head { scale: 1.2 }
+.peg[aria-pressed="true"] .wood { fill: #ffe2a8 }

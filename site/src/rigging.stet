@@ -2,6 +2,7 @@
 import icons { Icon }
 import ./balance { Rope }
 import ./game
+import ./hand
 import ./marks { Mark }
 import ./point { Point, pace, points_of }
 import ./puzzle { pole_reach }
@@ -22,11 +23,19 @@ view Cord(rope: Rope, from: Point, to: Point) {
   strain = from.distance(to) / (F64(rope.limit) * pace / 10.0)
   width = max(6.5 - 4.0 * strain, 2.5)
   path = "M{from.svg()} L{to.svg()}"
+  is_marked = hand.refusal is some(:overstrained(ropes)) and ropes.has(rope)
 
-  <g class="rope" class.taut={strain > 0.9}>
+  <g class="rope" class.taut={strain > 0.9} class.overstrained={is_marked}>
+    if is_marked { <path class="glow" d={path}/> }
     <path class="casing" d={path} stroke-width={width + 2.5}/>
     <path class="cord" d={path} stroke-width={width}/>
     <path class="twist" d={path} stroke-width={width} pathLength="60"/>
+    if is_marked {
+      <g class="warning-sign" transform="translate({from.toward(to, 0.5).svg()})">
+        <circle r="11"/>
+        <path d="M0 -5 v5 m0 5 v0.1"/>
+      </g>
+    }
   </g>
 }
 

@@ -30,6 +30,22 @@ pub fn Shape.is_near(self, other: Shape, point: Int, tenths: Size) -> Bool {
   is_within(@xs[point] - other.xs[point], @ys[point] - other.ys[point], tenths * @tenth)
 }
 
+// Lengths are in tenths of a pace, rounded up, so one that's past a limit never reads as within it.
+pub fn Shape.length(self, rope: Rope) -> Int {
+  @tenths_across(@xs[rope.to] - @xs[rope.from], @ys[rope.to] - @ys[rope.from])
+}
+
+// The rope that has the least to spare.
+pub fn Shape.tightest(self, ropes: [Rope]) -> Rope? {
+  ropes.min_by(rope => rope.limit - @length(rope))
+}
+
+fn Shape.tenths_across(self, east: Int, south: Int) -> Int {
+  var tenths = 0
+  while not is_within(east, south, tenths * @tenth) { tenths += 1 }
+  tenths
+}
+
 fn is_within(east: Int, south: Int, reach: Int) -> Bool {
   east * east + south * south <= reach * reach
 }

@@ -1,0 +1,91 @@
+// These are played at the first campsite, whose pegs start at (1, 1), (5, 1), (9, 7) and (1, 7).
+import test_tabs { css, open_tab }
+import ./player { carry, click_hole, drag, is_peg_in, point_at, press_keys, resting_place, text }
+
+with test_tabs
+
+test "a drag shows the new balance before the peg is put down" {
+  tab = open_tab("/")
+  carry(tab, (5, 1), (7, 1))
+  expect resting_place(tab, ".marked-knot") == "(405.0 210.0)"
+  expect is_peg_in(tab, "B", (5, 1))
+  tab.pointer_up()
+  expect is_peg_in(tab, "B", (7, 1)) and resting_place(tab, "#peg-1") == "(480.0 120.0)"
+}
+
+test "clicks pick a peg up, change to another, put it back or place it" {
+  tab = open_tab("/")
+  click_hole(tab, (1, 1))
+  click_hole(tab, (5, 1))
+  expect text(tab, ".peg[aria-pressed=true]") == "B"
+  click_hole(tab, (5, 1))
+  click_hole(tab, (6, 2))
+  expect is_peg_in(tab, "B", (5, 1))
+  click_hole(tab, (5, 1))
+  click_hole(tab, (6, 2))
+  expect is_peg_in(tab, "A", (1, 1)) and is_peg_in(tab, "B", (6, 2))
+}
+
+test "a move that overstrains a rope is refused, with that rope marked" {
+  // The middle knot would be at (4.25, 4.25), and C's rope would span half of the 6.86 paces to it.
+  tab = open_tab("/")
+  drag(tab, (9, 7), (10, 8))
+  expect text(tab, "#status")
+    == "Refused. The rope from peg C to a plain knot would stretch to 3.5 paces, and its limit is 3.3."
+  expect resting_place(tab, "#peg-2") == "(600.0 480.0)"
+  expect tab.attribute(css(".overstrained .cord"), "d") == "M600.0 480.0 L450.0 390.0"
+  click_hole(tab, (1, 1))
+  expect tab.count(css(".overstrained")) == 0
+}
+
+test "only the holes that a peg may go to are lit" {
+  tab = open_tab("/")
+  click_hole(tab, (9, 7))
+
+  // Four of the 99 holes have pegs, and (10, 8) is too far.
+  expect tab.count(css(".open-hole")) == 94
+  expect tab.count(css(".open-hole[transform='translate(660.0 480.0)']")) == 1
+  expect tab.count(css(".open-hole[transform='translate(660.0 540.0)']")) == 0
+}
+
+test "a peg that's dropped on another is refused" {
+  tab = open_tab("/")
+  drag(tab, (1, 1), (5, 1))
+  expect text(tab, "#status") == "Refused. Peg B is already in that hole."
+  expect is_peg_in(tab, "A", (1, 1))
+}
+
+test "a drag is called off by Escape, or by ending off the field or where it began" {
+  tab = open_tab("/")
+  carry(tab, (5, 1), (7, 1))
+  match each("escape", "off", "back") {
+    "escape" => tab.press("escape")
+    "off" => point_at(tab, (11, 1))
+    else => point_at(tab, (5, 1))
+  }
+
+  tab.pointer_up()
+  expect is_peg_in(tab, "B", (5, 1)) and text(tab, ".peg[aria-pressed=true]") == ""
+}
+
+test "a second finger is ignored, and an interrupted touch moves nothing" {
+  tab = open_tab("/")
+  tab.finger_down(css("#board"), 360.0, 120.0)
+  tab.finger_move(css("#board"), 480.0, 120.0)
+  tab.finger_down(css("#board"), 120.0, 120.0, finger: 2)
+  tab.finger_move(css("#board"), 180.0, 180.0, finger: 2)
+  tab.finger_up(finger: 2)
+  expect text(tab, "#status") == "Peg B is over column 8, row 2. Put it in any lit hole."
+  tab.cancel_touch()
+  expect is_peg_in(tab, "A", (1, 1)) and resting_place(tab, "#peg-1") == "(360.0 120.0)"
+}
+
+test "the keyboard can solve a puzzle, and then the pegs stay put" {
+  tab = open_tab("/")
+  tab.focus(css("#peg-1"))
+  press_keys(tab, "enter up up down right right right right right left enter")
+  expect text(tab, "#status") == "Every marked knot is over its pole. Supper is served!"
+  press_keys(tab, "left enter")
+  drag(tab, (9, 1), (8, 1))
+  expect is_peg_in(tab, "B", (9, 1))
+}

@@ -1,0 +1,40 @@
+// Helpers for the page tests. Holes are given as (x, y), counted from 0.
+import test_tabs { BrowserTab, css, wait }
+
+pub fn point_at(tab: BrowserTab, hole: (Int, Int)) {
+  tab.point_at(css("#board"), F64(60 * hole.0 + 60), F64(60 * hole.1 + 60))
+}
+
+pub fn click_hole(tab: BrowserTab, hole: (Int, Int)) {
+  point_at(tab, hole)
+  tab.pointer_down()
+  tab.pointer_up()
+}
+
+// Drags a peg, and doesn't let go.
+pub fn carry(tab: BrowserTab, from: (Int, Int), to: (Int, Int)) {
+  point_at(tab, from)
+  tab.pointer_down()
+  point_at(tab, to)
+}
+
+pub fn drag(tab: BrowserTab, from: (Int, Int), to: (Int, Int)) {
+  carry(tab, from, to)
+  tab.pointer_up()
+}
+
+pub fn press_keys(tab: BrowserTab, keys: Str) {
+  for key in keys.split(' ') { tab.press(key) }
+}
+
+pub fn text(tab: BrowserTab, selector: Str) -> Text { tab.texts(css(selector)).join(" | ") }
+
+pub fn is_peg_in(tab: BrowserTab, letter: Str, hole: (Int, Int)) -> Bool {
+  tab.count(css("[aria-label='Peg {letter}, column {hole.0 + 1}, row {hole.1 + 1}']")) == 1
+}
+
+// Where something is drawn, once the ropes have had time to settle.
+pub fn resting_place(tab: BrowserTab, selector: Str) -> Text {
+  wait(3s)
+  (tab.attribute(css(selector), "transform") else "").replace("translate", "")
+}

@@ -1,0 +1,20 @@
+// One try at a puzzle.
+import ./field { Move }
+import ./pitch { Pitch, Refusal }
+
+pub type Round { pub readonly pitch: Pitch, pub readonly moves: Int }
+
+pub fn Round.new(take pitch: Pitch) -> Round { Round { pitch, moves: 0 } }
+
+pub fn Round.play(edit self, move: Move) -> Refusal? {
+  require move.peg < @pitch.pegs.size
+
+  // The player is charged one move if a peg changed holes, and otherwise nothing.
+  claim @moves == old @moves + (if @pitch.pegs == old @pitch.pegs { 0 } else { 1 })
+  claim if result is not none { identical(self, old self) }
+
+  if @pitch.pegs[move.peg] == move.to { return none }
+  if @pitch.make(move) is some(refusal) { return refusal }
+  @moves += 1
+  none
+}
