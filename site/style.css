@@ -6,6 +6,7 @@
 :root {
   color-scheme: dark;
   --font-heading: "Iowan Old Style", "Palatino Linotype", Palatino, Georgia, serif;
+  --font-size: 0.9375rem;
   --radius: 10px;
   --night: #131c2b;
   --cream: #fff4dc;

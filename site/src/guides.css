@@ -1,2 +1,2 @@
 .home { fill: none; stroke: #e9b877; stroke-width: 2; stroke-dasharray: 4 4.4 }
-.open-hole { fill: #2c2a18; stroke: var(--lantern); stroke-width: 3 }
+.open-hole { fill: #e4f7c4; stroke: #15271f; stroke-width: 2 }

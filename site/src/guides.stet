@@ -11,6 +11,6 @@ pub view OpenHoles(peg: Size) {
 
   <circle class="home" transform="translate({point_of(@home).svg()})" r="16"/>
   for i, hole in @open key i {
-    <circle class="open-hole" transform="translate({point_of(hole).svg()})" r="7"/>
+    <circle class="open-hole" transform="translate({point_of(hole).svg()})" r="5.5"/>
   }
 }

@@ -9,6 +9,7 @@
 
 .footing { fill: #131c2bc0 }
 .ring { fill: none; stroke: currentColor; stroke-width: 3; stroke-dasharray: 2.6 1.4 }
+.covered .ring { fill: currentColor; fill-opacity: 0.4; stroke-dasharray: none; filter: drop-shadow(0 0 6px) }
 
 .knot { fill: #f1dfb4; stroke: #3a2c22; stroke-width: 2 }
 .marked-knot { color: var(--night) }

@@ -44,7 +44,12 @@ pub view Poles() {
 
   for i, knot in game.puzzle.marked key i {
     mark = Mark.all[i]
-    <g class="pole" transform="translate({@goal[knot].svg()})" style.color={mark.color}>
+    <g
+      class="pole"
+      class.covered={game.puzzle.is_over_pole(hand.shape, knot)}
+      transform="translate({@goal[knot].svg()})"
+      style.color={mark.color}
+    >
       <circle class="footing" r={ring_radius + 4.0}/>
       <circle class="ring" r={ring_radius + 1.5} pathLength="48"/>
       <Icon name={mark.icon} x="-10" y="-10" width="20" height="20"/>

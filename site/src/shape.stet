@@ -35,6 +35,10 @@ pub fn Shape.length(self, rope: Rope) -> Int {
   @tenths_across(@xs[rope.to] - @xs[rope.from], @ys[rope.to] - @ys[rope.from])
 }
 
+pub fn Shape.distance(self, other: Shape, point: Int) -> Int {
+  @tenths_across(@xs[point] - other.xs[point], @ys[point] - other.ys[point])
+}
+
 // The rope that has the least to spare.
 pub fn Shape.tightest(self, ropes: [Rope]) -> Rope? {
   ropes.min_by(rope => rope.limit - @length(rope))

@@ -1,6 +1,6 @@
 // What the page calls things, and how it explains a refusal.
 import ./balance { Rope }
-import ./field { Hole }
+import ./field { Hole, Wind }
 import ./marks { Mark }
 import ./pitch { Refusal }
 import ./puzzle { Puzzle }
@@ -12,6 +12,18 @@ pub fn hole_name(hole: Hole) -> Text { "column {hole.x + 1}, row {hole.y + 1}" }
 
 // Writes a count of tenths as a decimal.
 pub fn decimal(tenths: Int) -> Text { "{tenths / 10}.{tenths % 10}" }
+
+// A wind is named for where it blows from.
+pub fn wind_name(wind: Wind) -> Text {
+  if wind == Wind {} { return "still" }
+  strength = if max(wind.x.abs(), wind.y.abs()) > 1 { "fresh" } else { "light" }
+  latitude = if wind.y > 0 { "north" } else if wind.y < 0 { "south" } else { "" }
+  longitude = if wind.x > 0 { "west" } else if wind.x < 0 { "east" } else { "" }
+  "{strength}, from the {latitude}{longitude}"
+}
+
+expect wind_name(Wind { x: 3, y: -1 }) == "fresh, from the southwest"
+expect wind_name(Wind { x: -1, y: 1 }) == "light, from the northeast"
 
 fn point_name(puzzle: Puzzle, point: Size) -> Text {
   if point < puzzle.start.pegs.size { return "peg {letter(point)}" }

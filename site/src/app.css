@@ -1,0 +1,42 @@
+/* The board is as large as it can be while all of it, and the status line, fit in the window. */
+.page {
+  --board: max(24rem, (100dvh - 10rem) * 1.2);
+  max-width: calc(var(--board) + 24rem);
+  margin: 0 auto;
+  padding: 0 1.25rem 1rem;
+  background: none;
+}
+
+header { display: flex; align-items: center; gap: 0.25rem; height: 4.25rem }
+
+h1 {
+  display: flex;
+  flex: 1;
+  align-items: center;
+  gap: 0.55rem;
+  margin: 0;
+  color: var(--lantern);
+  font-size: 1.5rem;
+  white-space: nowrap;
+}
+
+main {
+  display: grid;
+  grid-template: auto auto 1fr / minmax(0, 1fr) 19.5rem;
+  gap: 1.25rem 2rem;
+  align-items: start;
+}
+
+.ground { display: grid; grid-area: 1 / 1 / 4; gap: 0.75rem }
+h2 { margin: 0; color: var(--cream); font: 700 2rem / 1.15 var(--font-heading) }
+.tip { margin: 0.4rem 0 0; color: #c9cbdc; font-size: 1rem }
+
+@media (max-width: 799px) {
+  .page { max-width: calc(var(--board) + 1rem); padding-inline: 0.6rem }
+  header { height: 3.25rem; gap: 0 }
+  h1 { font-size: 1.05rem }
+  h2 { font-size: 1.5rem }
+  .tip { margin-top: 0.1rem; font-size: 0.9rem }
+  main { grid-template: none / minmax(0, 1fr); gap: 0.75rem }
+  .ground { grid-area: auto }
+}

@@ -1,0 +1,48 @@
+// The count of moves, and the buttons that take them back.
+import icons { Icon }
+import ./game
+import ./hand
+
+pub view Controls() {
+  <section class="controls" aria-label="Moves">
+    <p class="score">
+      <span>
+        <strong id="moves">{game.round.moves}</strong> if game.round.moves == 1 {
+          " move"
+        } else {
+          " moves"
+        }
+      </span>
+      <span id="par">"Par {game.puzzle.par()}"</span>
+    </p>
+    <div class="buttons">
+      <button
+        disabled={not game.history.can_undo()}
+        on.click={
+          hand.put_back()
+          game.undo_move()
+        }
+      >
+        <Icon name={icons.undo_2}/>"Undo"
+      </button>
+      <button
+        disabled={not game.history.can_redo()}
+        on.click={
+          hand.put_back()
+          game.redo_move()
+        }
+      >
+        <Icon name={icons.redo_2}/>"Redo"
+      </button>
+      <button
+        disabled={game.round.moves == 0}
+        on.click={
+          hand.put_back()
+          game.start_over()
+        }
+      >
+        <Icon name={icons.rotate_ccw}/>"Restart"
+      </button>
+    </div>
+  </section>
+}

@@ -1,0 +1,46 @@
+import test_tabs { css, open_tab }
+import ./player { click_hole, drag, is_peg_in, resting_place, text }
+
+with test_tabs
+
+test "only a peg that changes holes counts as a move" {
+  tab = open_tab("/")
+  drag(tab, (9, 7), (10, 8))
+  click_hole(tab, (1, 1))
+  click_hole(tab, (1, 1))
+  expect text(tab, ".score") == "0 moves Par 1" and tab.is_disabled("Undo")
+  drag(tab, (1, 1), (2, 1))
+  expect text(tab, ".score") == "1 move Par 1"
+}
+
+test "moves can be undone and redone, and so can a restart" {
+  tab = open_tab("/")
+  drag(tab, (1, 1), (2, 1))
+  drag(tab, (5, 1), (6, 1))
+  tab.click("Undo")
+  expect text(tab, "#moves") == "1" and is_peg_in(tab, "A", (2, 1)) and is_peg_in(tab, "B", (5, 1))
+  tab.click("Redo")
+  expect text(tab, "#moves") == "2" and is_peg_in(tab, "B", (6, 1)) and tab.is_disabled("Redo")
+  tab.click("Restart")
+  expect text(tab, "#moves") == "0" and is_peg_in(tab, "A", (1, 1))
+  tab.click("Undo")
+  expect text(tab, "#moves") == "2"
+}
+
+test "Undo puts back a held peg, and clears a refusal" {
+  tab = open_tab("/")
+  drag(tab, (1, 1), (2, 1))
+  if each(true, false) { click_hole(tab, (5, 1)) } else { drag(tab, (9, 7), (10, 8)) }
+  tab.click("Undo")
+  expect text(tab, "#status").starts_with("Drag a peg") and tab.count(css(".overstrained")) == 0
+}
+
+test "two moves give the same shape in either order" {
+  tab = open_tab("/")
+  moves = [((1, 1), (3, 3)), ((5, 1), (7, 0))]
+  first = each(0, 1)
+  for (from, to) in [moves[first], moves[1 - first]] { drag(tab, from, to) }
+
+  // The middle knot is at (5, 4.25), so the sun knot is at (6, 2.125).
+  expect resting_place(tab, ".marked-knot") == "(420.0 187.5)"
+}
