@@ -2,16 +2,37 @@
 import ./canopy { Canopy }
 import ./field { Hole }
 import ./game
-import ./guides { OpenHoles }
+import ./guides { Bearings, OpenHoles, Shares }
 import ./hand
 import ./meadow { Meadow }
 import ./pegs { Pegs }
 import ./picnic { Picnic }
 import ./point { Point, average, board_height, board_width, points_of }
 import ./rigging { Knots, Poles, Ropes }
+import ./springs { Springs }
 
 pub view Board() {
-  live points = points_of(hand.shape)
+  live balance = points_of(hand.shape)
+  var springs = Springs.at_rest(@balance)
+  live points = @springs.points
+
+  task follow_balance {
+    restart on @balance
+
+    if Window.matches_media("(prefers-reduced-motion: reduce)") {
+      @springs = Springs.at_rest(@balance)
+    }
+
+    var last_frame: F64? = none
+    while @points != @balance {
+      now = await Window.next_frame()
+
+      // A hidden tab gets no frames, so the gap is limited.
+      milliseconds = min(now - (last_frame else (now - 16.0)), 50.0)
+      last_frame = now
+      @springs.advance(game.puzzle.start.web, @balance, milliseconds / 1000.0)
+    }
+  }
 
   <svg
     id="board"
@@ -32,8 +53,10 @@ pub view Board() {
     <Canopy corners={corners(@points)}/>
     if hand.held is some(move) { <OpenHoles peg={move.peg}/> }
     <Ropes points={@points}/>
+    <Bearings points={@points}/>
     <Poles/>
     <Knots points={@points}/>
+    if hand.held is some(move) { <Shares peg={move.peg} points={@points}/> }
     <Pegs points={@points}/>
   </svg>
 }

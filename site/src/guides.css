@@ -1,2 +1,5 @@
 .home { fill: none; stroke: #e9b877; stroke-width: 2; stroke-dasharray: 4 4.4 }
 .open-hole { fill: #e4f7c4; stroke: #15271f; stroke-width: 2 }
+.bearing { stroke-width: 3; stroke-linecap: round; stroke-dasharray: 0.1 8; opacity: 0.85 }
+.share rect { fill: #131c2bd8 }
+.share text { fill: var(--cream); font: 600 15px var(--font-sans); text-anchor: middle }

@@ -1,7 +1,8 @@
 // Marks on the ground that help the player to choose a hole.
 import ./field { Move, all_holes }
 import ./game
-import ./point { point_of }
+import ./marks { Mark }
+import ./point { Point, point_of, points_of }
 
 // Lights the holes that a peg may go to, and rings the one that it came from.
 pub view OpenHoles(peg: Size) {
@@ -12,5 +13,30 @@ pub view OpenHoles(peg: Size) {
   <circle class="home" transform="translate({point_of(@home).svg()})" r="16"/>
   for i, hole in @open key i {
     <circle class="open-hole" transform="translate({point_of(hole).svg()})" r="5.5"/>
+  }
+}
+
+// A dotted line from each marked knot to its pole.
+pub view Bearings(points: [Point]) {
+  live goal = points_of(game.puzzle.goal.shape)
+
+  for i, knot in game.puzzle.marked key i {
+    <path
+      class="bearing"
+      d="M{@goal[knot].svg()} L{points[knot].svg()}"
+      stroke={Mark.all[i].color}
+    />
+  }
+}
+
+// Labels each marked knot with how much of a peg's movement it follows.
+pub view Shares(peg: Size, points: [Point]) {
+  for knot in game.puzzle.marked {
+    web = game.puzzle.start.web
+    percent = 100.0 * F64(web.pulls[peg][knot]) / F64(web.scale)
+    <g class="share" transform="translate({points[knot].svg()})">
+      <rect x="-23" y="-51" width="46" height="22" rx="11"/>
+      <text y="-34.5">"{percent.round().to_fixed(0)}%"</text>
+    </g>
   }
 }

@@ -89,3 +89,20 @@ test "the keyboard can solve a puzzle, and then the pegs stay put" {
   drag(tab, (9, 1), (8, 1))
   expect is_peg_in(tab, "B", (9, 1))
 }
+
+test "a held peg shows how much of its movement the marked knot follows" {
+  // The middle knot follows a quarter of any peg's way, and the sun knot is halfway from it to B.
+  tab = open_tab("/")
+  click_hole(tab, (5, 1))
+  expect text(tab, ".share") == "63%"
+  click_hole(tab, (1, 7))
+  expect text(tab, ".share") == "13%"
+  expect tab.attribute(css(".bearing"), "d") == "M480.0 210.0 L330.0 210.0"
+}
+
+test "with reduced motion, the knots go straight to their balance" {
+  tab = open_tab("/")
+  tab.set_reduced_motion(true)
+  drag(tab, (5, 1), (7, 1))
+  expect tab.attribute(css(".marked-knot"), "transform") == "translate(405.0 210.0)"
+}
