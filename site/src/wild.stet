@@ -1,0 +1,76 @@
+// Makes up a campsite from a number. It pitches a neat canopy, and then spoils it by moves that
+// are allowed. Any such move can be taken back, so those moves in reverse are the plan.
+import random { Rng }
+import ./campsite { Campsite }
+import ./field { Hole, Move, Wind, all_holes }
+import ./pitch { Pitch }
+import ./trail { campsites }
+
+const first_names = [
+  "Badger", "Bramble", "Clover", "Cricket", "Foxglove", "Heron", "Otter", "Thistle", "Willow",
+  "Wren",
+]
+
+const last_names = ["Bank", "Common", "Dell", "Glade", "Green", "Hollow", "Knoll", "Meadow"]
+
+pub fn wild_campsite(number: Int) -> Campsite {
+  var rng = random.new(number)
+  loop {
+    site = propose(edit rng) else continue
+    puzzle = site.puzzle() else continue
+
+    // A knot that starts almost over its pole makes a dull puzzle.
+    if puzzle.marked.all(knot => puzzle.start.shape.distance(puzzle.goal.shape, knot) > 6) {
+      return site
+    }
+  }
+}
+
+// Borrows the ropes of a campsite on the trail, other than the first, which has only one mark.
+fn propose(edit rng: Rng) -> Campsite? {
+  model = campsites[rng.between(1, campsites.size - 1)]
+  finished = (try model.puzzle()).goal
+  wind = Wind { x: rng.between(-2, 2), y: rng.between(-2, 2) }
+  neat = finished.pegs.map(hole => hole.shifted(rng.between(-1, 1), rng.between(-1, 1)))
+  var pitch = try Pitch.raise(finished.web, wind, neat)
+
+  var plan = List<Move>()
+  move_count = rng.between(2, min(model.marked.size, 4))
+  for home in rng.sample(neat, move_count) {
+    peg = try neat.find(home)
+    choices =
+      all_holes.filter(to => is_a_stride(home, to) and pitch.refusal(Move { peg, to }) is none)
+    pitch = try pitch.after([Move { peg, to: try rng.choice(choices) }])
+    plan.insert(0, Move { peg, to: home })
+  }
+
+  Campsite {
+    ..model,
+    name: "{try rng.choice(first_names)} {try rng.choice(last_names)}",
+    tip: "The camper would put this right in {plan.size} moves. Can you match that?",
+    wind,
+    pegs: pitch.pegs,
+    plan,
+    marked: rng.sample(model.pattern.hem, model.marked.size),
+  }
+}
+
+// From two to four paces, which is enough to notice and seldom tangles the cloth.
+fn is_a_stride(from: Hole, to: Hole) -> Bool {
+  4 <= (to.x - from.x).pow(2) + (to.y - from.y).pow(2) <= 16
+}
+
+test "any number makes a campsite that its plan solves, and always the same one" (number: Int) {
+  site = wild_campsite(number)
+  expect site == wild_campsite(number) and 2 <= site.plan.size <= 4
+
+  puzzle = site.puzzle() else panic("it keeps the rules")
+  var pitch = copy puzzle.start
+  expect not puzzle.is_solved_by(pitch)
+  for move in site.plan { expect pitch.make(move) is none }
+  expect puzzle.is_solved_by(pitch)
+}
+
+test "neighboring numbers make different campsites" {
+  expect Set.of(List.filled_by(50, number => wild_campsite(number).pegs)).size == 50
+}
