@@ -10,6 +10,7 @@
   --radius: 10px;
   --night: #131c2b;
   --cream: #fff4dc;
+  --mist: #c9cbdc;
   --lantern: #ffcf6e;
   --taut: #ff9d3c;
   --alarm: #ff5063;
@@ -19,3 +20,6 @@ body {
   min-height: 100dvh;
   background: linear-gradient(200deg, var(--night) 25%, #25243f 70%, #4a2d45);
 }
+
+main button { border-color: #ffffff24; background: #ffffff10 }
+main button:enabled:hover { background: #ffffff22 }

@@ -22,14 +22,15 @@ h1 {
 
 main {
   display: grid;
-  grid-template: auto auto 1fr / minmax(0, 1fr) 19.5rem;
-  gap: 1.25rem 2rem;
+  grid-template: auto auto auto 1fr / minmax(0, 1fr) 19.5rem;
+  gap: 0.9rem 2rem;
   align-items: start;
 }
 
-.ground { display: grid; grid-area: 1 / 1 / 4; gap: 0.75rem }
+.ground { display: grid; grid-area: 1 / 1 / 5; gap: 0.75rem }
 h2 { margin: 0; color: var(--cream); font: 700 2rem / 1.15 var(--font-heading) }
-.tip { margin: 0.4rem 0 0; color: #c9cbdc; font-size: 1rem }
+.eyebrow { margin: 0; color: var(--lantern); font-size: 0.85rem }
+.tip { margin: 0.4rem 0 0; color: var(--mist); font-size: 1rem }
 
 @media (max-width: 799px) {
   .page { max-width: calc(var(--board) + 1rem); padding-inline: 0.6rem }

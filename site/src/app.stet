@@ -1,9 +1,19 @@
 import icons { Icon }
+import widgets/tooltips
 import ./board { Board }
 import ./controls { Controls }
 import ./game
 import ./gauges { Gauges }
+import ./hand
 import ./status { Status }
+import ./trail_map { TrailMap }
+
+task follow_address {
+  restart on game.requested
+
+  hand.put_back()
+  game.open_requested()
+}
 
 view Page() {
   <div class="page dark">
@@ -12,12 +22,15 @@ view Page() {
     </header>
     <main>
       <hgroup>
+        <p class="eyebrow">{game.stop.label()}</p>
         <h2>{game.campsite.name}</h2>
         <p class="tip">{game.campsite.tip}</p>
       </hgroup>
-      <div class="ground"><Board/><Status/></div>
+      <div class="ground"><Board key={game.stop.label()}/><Status/></div>
       <Controls/>
       <Gauges/>
+      <TrailMap/>
     </main>
+    <tooltips.Tooltips/>
   </div>
 }

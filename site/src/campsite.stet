@@ -1,4 +1,4 @@
-// A campsite is a puzzle as it's written down, with its name and its cloth.
+// A campsite is a puzzle as it's written down, with its name and a word of advice.
 import ./field { Hole, Move, Wind }
 import ./patterns { Pattern }
 import ./pitch { Pitch }

@@ -1,12 +1,16 @@
 // The puzzle that's being played.
+import router
 import extra/undo
 import ./campsite { Campsite }
 import ./field { Move }
 import ./puzzle { Puzzle }
 import ./round { Round }
-import ./trail { campsites }
+import ./stop { Stop }
 
-pub var campsite = campsites[0]
+pub live requested = Stop.parse(router.query("site"), router.query("wild")) else :trail(1)
+
+pub var stop = @requested
+pub var campsite = @stop.campsite()
 pub var puzzle = puzzle_at(@campsite)
 pub var round = Round(@puzzle.start)
 pub var history = undo.History<Round>.new()
@@ -17,6 +21,16 @@ pub var refused: Move? = none
 pub live is_solved = @puzzle.is_solved_by(@round.pitch)
 
 fn puzzle_at(site: Campsite) -> Puzzle { site.puzzle() else panic("a campsite breaks the rules") }
+
+pub fn open_requested() {
+  if @stop == @requested { return }
+  @stop = @requested
+  @campsite = @stop.campsite()
+  @puzzle = puzzle_at(@campsite)
+  @round = Round(@puzzle.start)
+  @history.clear()
+  forget_refusal()
+}
 
 pub fn play(move: Move) {
   before = copy @round

@@ -1,0 +1,46 @@
+// Which campsite is meant: one on the trail, counted from 1, or a wild one.
+import ./campsite { Campsite }
+import ./trail { campsites }
+import ./wild { wild_campsite }
+
+pub type Stop = trail(number: Int) | wild(number: Int)
+
+// Reads the values of `?site=` and `?wild=`.
+pub fn Stop.parse(site: Str?, wild: Str?) -> Stop? {
+  if wild?.to_int() is some(number) and number >= 0 { return :wild(number) }
+  number = try site?.to_int()
+  if 1 <= number <= campsites.size { :trail(number) } else { none }
+}
+
+pub fn Stop.address(self) -> Href {
+  match self {
+    :trail(number) => "?site={number}"
+    :wild(number) => "?wild={number}"
+  }
+}
+
+pub fn Stop.label(self) -> Text {
+  match self {
+    :trail(number) => "Campsite {number} of {campsites.size}"
+    :wild(number) => "Wild campsite {number}"
+  }
+}
+
+pub fn Stop.campsite(self) -> Campsite {
+  match self {
+    :trail(number) => campsites[number - 1]
+    :wild(number) => wild_campsite(number)
+  }
+}
+
+// The trail's end leads into the wild.
+pub fn Stop.next(self) -> Stop {
+  match self {
+    :trail(number) if number < campsites.size => :trail(number + 1)
+    :trail(_) => :wild(1)
+    :wild(number) => :wild(number.checked_add(1) else 1)
+  }
+}
+
+expect Stop.parse("12", none)?.next() == some(:wild(1))
+expect Stop.parse(each("0", "13", "x", ""), "-1") is none

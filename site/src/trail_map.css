@@ -1,0 +1,19 @@
+nav { display: grid; gap: 0.5rem; align-self: end }
+h3 { display: flex; justify-content: space-between; margin: 0; color: var(--mist); font-size: 0.85rem; font-weight: 500 }
+ol { display: grid; grid-template-columns: repeat(6, 1fr); gap: 0.35rem; margin: 0; padding: 0; list-style: none }
+li { margin: 0 }
+
+a {
+  display: grid;
+  justify-items: center;
+  padding: 0.3rem 0 0.45rem;
+  border-radius: var(--radius);
+  background: #ffffff10;
+  color: var(--cream);
+  font-weight: 600;
+  text-decoration: none;
+}
+
+a:hover { background: #ffffff22 }
+a[aria-current] { box-shadow: inset 0 0 0 2px var(--lantern) }
+.wild { display: grid; grid-template-columns: 1fr 1fr; gap: 0.35rem }

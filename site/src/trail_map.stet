@@ -1,0 +1,45 @@
+// The way to every other campsite.
+import icons { Icon }
+import locale
+import router
+import time
+import ./game
+import ./stop { Stop }
+import ./trail { campsites }
+
+pub view TrailMap() {
+  <nav aria-label="Campsites">
+    <h3>"The trail"</h3>
+    <ol>
+      for number in 1..=campsites.size { <li><Signpost number={number}/></li> }
+    </ol>
+    <div class="wild">
+      <button on.click={router.push(tonight().address())}>
+        <Icon name={icons.moon_star}/>"Tonight's site"
+      </button>
+      <button on.click={router.push(Stop.wild(Random.below(100_000)).address())}>
+        <Icon name={icons.dices}/>"Random site"
+      </button>
+    </div>
+  </nav>
+}
+
+view Signpost(number: Int) {
+  place = Stop.trail(number)
+  site = place.campsite()
+
+  <a
+    href={place.address()}
+    aria-label="{number}. {site.name}"
+    aria-current={if game.stop == place { "page" }}
+    data-tip={site.name}
+  >
+    "{number}"
+  </a>
+}
+
+// Everyone gets the same wild campsite on the same date.
+fn tonight() -> Stop {
+  today = locale.local_date(Clock.now()) else time.date(Clock.now())
+  :wild(Int(today.year) * 10_000 + Int(today.month) * 100 + today.day)
+}

@@ -1,0 +1,40 @@
+import test_tabs { css, open_tab, wait }
+import ./player { click_hole, drag, is_peg_in, resting_place, text }
+
+with test_tabs
+
+test "going to another campsite leaves nothing of the last one behind" {
+  tab = open_tab("/?site=12")
+  drag(tab, (1, 1), (3, 1))
+  click_hole(tab, (0, 5))
+  tab.click(css("nav a", text: "2"))
+  expect text(tab, "h2") == "Give and Take" and text(tab, ".peg") == "A | B | C"
+  expect text(tab, ".score") == "0 moves Par 2" and tab.is_disabled("Undo")
+  expect text(tab, ".peg[aria-pressed=true]") == ""
+    and resting_place(tab, "#peg-0") == "(240.0 60.0)"
+  tab.back()
+  expect text(tab, ".eyebrow") == "Campsite 12 of 12" and is_peg_in(tab, "A", (1, 1))
+}
+
+test "an address that names no campsite opens the trail" {
+  tab = open_tab(each("/?site=99", "/?wild=soup"))
+  expect text(tab, "h2") == "First Peg"
+}
+
+test "a wild campsite's address gives a friend the same puzzle" {
+  tab = open_tab("/")
+  tab.click("Random site")
+  expect text(tab, ".eyebrow").starts_with("Wild campsite")
+  friend = open_tab(tab.address(), browser: "friend")
+  expect friend.attribute(css(".hem"), "d") == tab.attribute(css(".hem"), "d")
+  expect text(friend, ".pole-gauge") == text(tab, ".pole-gauge")
+}
+
+test "tonight's campsite changes with the date" {
+  tab = open_tab("/")
+  tab.click("Tonight's site")
+  expect tab.address() == "/?wild=20270301"
+  wait(24h)
+  tab.click("Tonight's site")
+  expect tab.address() == "/?wild=20270302"
+}
