@@ -2,6 +2,7 @@
 import icons { Icon }
 import ./game
 import ./hand
+import ./logbook
 
 pub view Controls() {
   <section class="controls" aria-label="Moves">
@@ -13,7 +14,10 @@ pub view Controls() {
           " moves"
         }
       </span>
-      <span id="par">"Par {game.puzzle.par()}"</span>
+      <span id="par">
+        if logbook.best_at(game.campsite) is some(best) { "Best {best} · " }
+        "Par {game.puzzle.par()}"
+      </span>
     </p>
     <div class="buttons">
       <button

@@ -3,11 +3,14 @@ import router
 import extra/undo
 import ./campsite { Campsite }
 import ./field { Move }
+import ./logbook
 import ./puzzle { Puzzle }
 import ./round { Round }
 import ./stop { Stop }
 
-pub live requested = Stop.parse(router.query("site"), router.query("wild")) else :trail(1)
+// This is chosen once, so that solving it doesn't whisk the player on to the next.
+var default_stop = logbook.first_unsolved()
+pub live requested = Stop.parse(router.query("site"), router.query("wild")) else @default_stop
 
 pub var stop = @requested
 pub var campsite = @stop.campsite()
@@ -35,7 +38,9 @@ pub fn open_requested() {
 pub fn play(move: Move) {
   before = copy @round
   @refused = if @round.play(move) is none { none } else { move }
-  if @round != before { @history.record(before) }
+  if @round == before { return }
+  @history.record(before)
+  if @is_solved and @stop is :trail(_) { logbook.record(@campsite, @round.moves) }
 }
 
 pub fn undo_move() {

@@ -84,7 +84,7 @@ test "the keyboard can solve a puzzle, and then the pegs stay put" {
   tab = open_tab("/")
   tab.focus(css("#peg-1"))
   press_keys(tab, "enter up up down right right right right right left enter")
-  expect text(tab, "#status") == "Every marked knot is over its pole. Supper is served!"
+  expect text(tab, "#status") == "Supper is served! That took 1 move, right on par."
   press_keys(tab, "left enter")
   drag(tab, (9, 1), (8, 1))
   expect is_peg_in(tab, "B", (9, 1))

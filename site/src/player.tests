@@ -1,5 +1,6 @@
 // Helpers for the page tests. Holes are given as (x, y), counted from 0.
 import test_tabs { BrowserTab, css, wait }
+import ./campsite { Campsite }
 
 pub fn point_at(tab: BrowserTab, hole: (Int, Int)) {
   tab.point_at(css("#board"), F64(60 * hole.0 + 60), F64(60 * hole.1 + 60))
@@ -21,6 +22,14 @@ pub fn carry(tab: BrowserTab, from: (Int, Int), to: (Int, Int)) {
 pub fn drag(tab: BrowserTab, from: (Int, Int), to: (Int, Int)) {
   carry(tab, from, to)
   tab.pointer_up()
+}
+
+pub fn play_plan(tab: BrowserTab, site: Campsite) {
+  var pegs = copy site.pegs
+  for move in site.plan {
+    drag(tab, (pegs[move.peg].x, pegs[move.peg].y), (move.to.x, move.to.y))
+    pegs[move.peg] = move.to
+  }
 }
 
 pub fn press_keys(tab: BrowserTab, keys: Str) {

@@ -1,7 +1,9 @@
 // The line that says what has just happened, or what to do next.
 import ./game
 import ./hand
-import ./words { explain, hole_name, letter }
+import ./puzzle { stars_for }
+import ./stars { Stars }
+import ./words { explain, hole_name, letter, verdict }
 
 live message = {
   if hand.attempt is some(move) and hand.refusal is some(refusal) {
@@ -10,12 +12,20 @@ live message = {
   } else if hand.held is some(move) {
     "Peg {letter(move.peg)} is over {hole_name(move.to)}. Put it in any lit hole."
   } else if game.is_solved {
-    "Every marked knot is over its pole. Supper is served!"
+    verdict(game.round.moves, game.puzzle.par())
   } else {
     "Drag a peg to another hole, or tap the peg and then the hole."
   }
 }
 
 pub view Status() {
-  <p id="status" role="status" class.refused={hand.refusal is not none}>{@message}</p>
+  <div class="banner" class.refused={hand.refusal is not none} class.solved={game.is_solved}>
+    if game.is_solved {
+      <div class="award"><Stars count={stars_for(game.round.moves, game.puzzle.par())}/></div>
+    }
+    <p id="status" role="status">{@message}</p>
+    if game.is_solved {
+      <a class="button primary" href={game.stop.next().address()}>"Next site"</a>
+    }
+  </div>
 }

@@ -4,12 +4,16 @@ import locale
 import router
 import time
 import ./game
+import ./logbook
+import ./stars { Stars }
 import ./stop { Stop }
 import ./trail { campsites }
 
 pub view TrailMap() {
   <nav aria-label="Campsites">
-    <h3>"The trail"</h3>
+    <h3>
+      "The trail" <span id="total">"{logbook.total_stars} of {3 * campsites.size} stars"</span>
+    </h3>
     <ol>
       for number in 1..=campsites.size { <li><Signpost number={number}/></li> }
     </ol>
@@ -30,11 +34,12 @@ view Signpost(number: Int) {
 
   <a
     href={place.address()}
-    aria-label="{number}. {site.name}"
+    aria-label="{number}. {site.name}, {logbook.stars_at(site)} of 3 stars"
     aria-current={if game.stop == place { "page" }}
     data-tip={site.name}
   >
     "{number}"
+    <small><Stars count={logbook.stars_at(site)}/></small>
   </a>
 }
 

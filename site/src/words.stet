@@ -25,6 +25,14 @@ pub fn wind_name(wind: Wind) -> Text {
 expect wind_name(Wind { x: 3, y: -1 }) == "fresh, from the southwest"
 expect wind_name(Wind { x: -1, y: 1 }) == "light, from the northeast"
 
+pub fn verdict(moves: Int, par: Int) -> Text {
+  took = "Supper is served! That took {moves.with_noun("move", "moves")}"
+  if moves == par { return "{took}, right on par." }
+  if moves < par { "{took}, which beats the camper." } else { "{took}, and par is {par}." }
+}
+
+expect verdict(1, 2) == "Supper is served! That took 1 move, which beats the camper."
+
 fn point_name(puzzle: Puzzle, point: Size) -> Text {
   if point < puzzle.start.pegs.size { return "peg {letter(point)}" }
   mark = puzzle.marked.find(point) else return "a plain knot"

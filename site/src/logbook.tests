@@ -1,0 +1,52 @@
+import test_tabs { css, open_tab }
+import ./player { drag, play_plan, text }
+import ./wild { wild_campsite }
+
+with test_tabs
+
+test "a best result is kept until it's beaten" {
+  tab = open_tab("/")
+  for x in [5, 6] { drag(tab, (x, 1), (x + 1, 1)) }
+  drag(tab, (7, 1), (9, 1))
+  expect text(tab, "#status") == "Supper is served! That took 3 moves, and par is 1."
+  expect tab.count(css(".award .earned")) == 1 and text(tab, "#par") == "Best 3 · Par 1"
+
+  for _ in 0..2 { tab.click("Undo") }
+  drag(tab, (6, 1), (9, 1))
+  expect tab.count(css(".award .earned")) == 2 and text(tab, "#par") == "Best 2 · Par 1"
+
+  tab.click("Undo")
+  drag(tab, (6, 1), (7, 1))
+  drag(tab, (7, 1), (9, 1))
+  expect tab.count(css(".award .earned")) == 1 and text(tab, "#par") == "Best 2 · Par 1"
+
+  tab.reload()
+  expect text(tab, "h2") == "Give and Take" and text(tab, "#total") == "2 of 36 stars"
+  expect tab.count(css("nav li:first-child .earned")) == 2
+}
+
+test "two tabs add to the same logbook, and neither is moved by the other" {
+  (first, second) = (open_tab("/"), open_tab("/"))
+  play_plan(second, campsites[0])
+  second.click("Next site")
+  play_plan(second, campsites[1])
+  expect text(first, "h2") == "First Peg"
+  drag(first, (5, 1), (6, 1))
+  drag(first, (6, 1), (9, 1))
+  expect text(first, "#total") == "6 of 36 stars" and text(second, "#total") == "6 of 36 stars"
+}
+
+test "the whole trail can be played in par, and leads into the wild" {
+  set_time_limit(120s)
+  tab = open_tab("/")
+  for site in campsites {
+    expect text(tab, "h2") == site.name
+    play_plan(tab, site)
+    expect text(tab, "#status").ends_with("right on par.")
+    expect tab.count(css(".pole.covered")) == site.marked.size
+    tab.click("Next site")
+  }
+
+  play_plan(tab, wild_campsite(1))
+  expect tab.count(css(".award .earned")) == 3 and text(tab, "#total") == "36 of 36 stars"
+}
