@@ -2,7 +2,7 @@
 import ./canopy { Canopy }
 import ./field { Hole }
 import ./game
-import ./guides { Bearings, OpenHoles, Shares }
+import ./guides { Bearings, HintRings, OpenHoles, Shares }
 import ./hand
 import ./meadow { Meadow }
 import ./pegs { Pegs }
@@ -57,6 +57,7 @@ pub view Board() {
     <Poles/>
     <Knots points={@points}/>
     if hand.held is some(move) { <Shares peg={move.peg} points={@points}/> }
+    if game.hint is some(move) { <HintRings move={move}/> }
     <Pegs points={@points}/>
   </svg>
 }

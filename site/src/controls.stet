@@ -47,6 +47,15 @@ pub view Controls() {
       >
         <Icon name={icons.rotate_ccw}/>"Restart"
       </button>
+      <button
+        disabled={game.is_solved}
+        on.click={
+          hand.put_back()
+          game.ask_for_hint()
+        }
+      >
+        <Icon name={icons.lightbulb}/>"Hint"
+      </button>
     </div>
   </section>
 }

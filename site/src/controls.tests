@@ -44,3 +44,17 @@ test "two moves give the same shape in either order" {
   // The middle knot is at (5, 4.25), so the sun knot is at (6, 2.125).
   expect resting_place(tab, ".marked-knot") == "(420.0 187.5)"
 }
+
+test "a hint names a peg, and then its hole, and lasts until a move is made" {
+  tab = open_tab("/?site=3")
+  tab.click("Hint")
+  expect text(tab, "#status") == "The camper would move peg C next. Ask again to see where."
+  expect resting_place(tab, "#hinted-peg") == "(600.0 540.0)"
+    and tab.count(css("#hinted-hole")) == 0
+  tab.click("Hint")
+  expect text(tab, "#status") == "The camper would move peg C to column 9, row 7."
+  click_hole(tab, (9, 8))
+  expect resting_place(tab, "#hinted-hole") == "(540.0 420.0)"
+  click_hole(tab, (8, 6))
+  expect tab.count(css(".hint")) == 0
+}

@@ -1,12 +1,16 @@
 // The puzzle that's being played.
 import router
 import extra/undo
+import ./advice { suggest }
 import ./campsite { Campsite }
 import ./field { Move }
 import ./logbook
 import ./puzzle { Puzzle }
 import ./round { Round }
 import ./stop { Stop }
+
+// How much of the next move has been given away.
+pub type HintLevel = nothing | peg | hole
 
 // This is chosen once, so that solving it doesn't whisk the player on to the next.
 var default_stop = logbook.first_unsolved()
@@ -21,6 +25,9 @@ pub var history = undo.History<Round>.new()
 // The latest move, if it was refused.
 pub var refused: Move? = none
 
+pub var hint_level = HintLevel.nothing
+pub live hint = if @hint_level == :nothing { none } else { suggest(@puzzle, @round.pitch) }
+
 pub live is_solved = @puzzle.is_solved_by(@round.pitch)
 
 fn puzzle_at(site: Campsite) -> Puzzle { site.puzzle() else panic("a campsite breaks the rules") }
@@ -32,30 +39,42 @@ pub fn open_requested() {
   @puzzle = puzzle_at(@campsite)
   @round = Round(@puzzle.start)
   @history.clear()
-  forget_refusal()
+  clear_remarks()
 }
 
 pub fn play(move: Move) {
   before = copy @round
   @refused = if @round.play(move) is none { none } else { move }
   if @round == before { return }
+  clear_remarks()
   @history.record(before)
   if @is_solved and @stop is :trail(_) { logbook.record(@campsite, @round.moves) }
 }
 
 pub fn undo_move() {
-  forget_refusal()
+  clear_remarks()
   @history.undo(edit @round)
 }
 
 pub fn redo_move() {
-  forget_refusal()
+  clear_remarks()
   @history.redo(edit @round)
 }
 
 pub fn start_over() {
-  forget_refusal()
+  clear_remarks()
   @history.record(replace(edit @round, Round(@puzzle.start)))
 }
 
+pub fn ask_for_hint() {
+  forget_refusal()
+  @hint_level = if @hint_level == :nothing { :peg } else { :hole }
+}
+
 pub fn forget_refusal() { @refused = none }
+
+// A refusal or a hint is about one position, and goes when that changes.
+fn clear_remarks() {
+  forget_refusal()
+  @hint_level = :nothing
+}

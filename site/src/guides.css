@@ -3,3 +3,12 @@
 .bearing { stroke-width: 3; stroke-linecap: round; stroke-dasharray: 0.1 8; opacity: 0.85 }
 .share rect { fill: #131c2bd8 }
 .share text { fill: var(--cream); font: 600 15px var(--font-sans); text-anchor: middle }
+
+.hint { fill: none; stroke: white; stroke-width: 3; filter: drop-shadow(0 0 3px var(--night)) }
+.hint path { stroke-dasharray: 8 6 }
+
+@media (prefers-reduced-motion: no-preference) {
+  .hint path { animation: march 0.7s linear infinite }
+}
+
+@keyframes march { to { stroke-dashoffset: -14 } }

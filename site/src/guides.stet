@@ -40,3 +40,18 @@ pub view Shares(peg: Size, points: [Point]) {
     </g>
   }
 }
+
+// Rings the peg to move, and at the second asking, the hole for it too.
+pub view HintRings(move: Move) {
+  from = point_of(game.round.pitch.pegs[move.peg])
+  to = point_of(move.to)
+
+  <g class="hint">
+    <circle id="hinted-peg" transform="translate({from.svg()})" r="26"/>
+    if game.hint_level == :hole {
+      gap = from.distance(to)
+      <path d="M{from.toward(to, 30.0 / gap).svg()} L{to.toward(from, 19.0 / gap).svg()}"/>
+      <circle id="hinted-hole" transform="translate({to.svg()})" r="15"/>
+    }
+  </g>
+}

@@ -13,9 +13,18 @@ live message = {
     "Peg {letter(move.peg)} is over {hole_name(move.to)}. Put it in any lit hole."
   } else if game.is_solved {
     verdict(game.round.moves, game.puzzle.par())
+  } else if game.hint_level != :nothing {
+    hint_message()
   } else {
     "Drag a peg to another hole, or tap the peg and then the hole."
   }
+}
+
+fn hint_message() -> Text {
+  move = game.hint else return "The camper can't see a way from here. Undo a move, and ask again."
+  opening = "The camper would move peg {letter(move.peg)}"
+  if game.hint_level == :peg { return "{opening} next. Ask again to see where." }
+  "{opening} to {hole_name(move.to)}."
 }
 
 pub view Status() {
