@@ -1,4 +1,5 @@
 import test_tabs { css, open_tab }
+import ./player { carry }
 
 with test_tabs
 
@@ -21,4 +22,26 @@ test "the cloth hangs from its knots, and the picnic is where the canopy should 
     corner => hem.contains(corner)
   )
   expect tab.attribute(css(".picnic"), "transform") == "translate(360.0 300.0) rotate(-9)"
+}
+
+test "the wisps blow the way that the wind shifts the knots" {
+  tab = open_tab("/?site=4")
+  expect tab.texts(css("#wind dd")) == ["fresh, from the southwest"]
+  expect tab.count(css(".gust[transform*='rotate(-18)']")) == 12
+
+  // In still air the middle knot is at (3.75, 4.5), and the sun knot at a third of (7.75, 8.5). In
+  // this web a corner drifts twice as far as the wind pushes, which is (0.3, -0.1).
+  expect tab.count(css(".marked-knot[transform='translate(251.0 218.0)']")) == 1
+  tab.visit("/?site=1")
+  expect tab.count(css(".gust")) == 0
+}
+
+test "the lights are on only while the puzzle is solved" {
+  tab = open_tab("/")
+  carry(tab, (5, 1), (9, 1))
+  expect tab.count(css(".bulb")) == 0
+  tab.pointer_up()
+  expect tab.count(css(".bulb")) == 24
+  tab.click("Undo")
+  expect tab.count(css(".bulb")) == 0
 }

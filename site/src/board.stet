@@ -1,5 +1,5 @@
 // The campsite as it's seen from above.
-import ./canopy { Canopy }
+import ./canopy { Canopy, FairyLights }
 import ./field { Hole }
 import ./game
 import ./guides { Bearings, HintRings, OpenHoles, Shares }
@@ -10,6 +10,7 @@ import ./picnic { Picnic }
 import ./point { Point, average, board_height, board_width, points_of }
 import ./rigging { Knots, Poles, Ropes }
 import ./springs { Springs }
+import ./weather { Breeze, Nightfall }
 
 pub view Board() {
   live balance = points_of(hand.shape)
@@ -48,18 +49,28 @@ pub view Board() {
     // Otherwise a press on the grass would take the focus from the peg that's held.
     on.mousedown={event.prevent_default()}
   >
-    <Meadow/>
-    <Picnic at={average(corners(points_of(game.puzzle.goal.shape)))}/>
-    <Canopy corners={corners(@points)}/>
-    if hand.held is some(move) { <OpenHoles peg={move.peg}/> }
-    <Ropes points={@points}/>
-    <Bearings points={@points}/>
-    <Poles/>
-    <Knots points={@points}/>
-    if hand.held is some(move) { <Shares peg={move.peg} points={@points}/> }
-    if game.hint is some(move) { <HintRings move={move}/> }
-    <Pegs points={@points}/>
+    <Layers points={@points}/>
   </svg>
+}
+
+// Everything on the board, from the ground up.
+view Layers(points: [Point]) {
+  live picnic_spot = average(corners(points_of(game.puzzle.goal.shape)))
+
+  <Meadow/>
+  if game.is_solved { <Nightfall lantern={@picnic_spot}/> }
+  <Breeze wind={game.puzzle.start.wind}/>
+  <Picnic at={@picnic_spot}/>
+  <Canopy corners={corners(points)}/>
+  if hand.held is some(move) { <OpenHoles peg={move.peg}/> }
+  <Ropes points={points}/>
+  if game.is_solved { <FairyLights corners={corners(points)}/> }
+  <Bearings points={points}/>
+  <Poles/>
+  <Knots points={points}/>
+  if hand.held is some(move) { <Shares peg={move.peg} points={points}/> }
+  if game.hint is some(move) { <HintRings move={move}/> }
+  <Pegs points={points}/>
 }
 
 fn corners(points: [Point]) -> List<Point> {

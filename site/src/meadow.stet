@@ -8,7 +8,7 @@ const daisies = scatter(seed: 8, count: 46)
 const bush_clumps = [(118, 0, 22), (0, 88, 24), (82, 4, 30), (6, 50, 32), (44, 8, 33), (10, 10, 38)]
 
 // Points all over the board, but clear of the holes.
-fn scatter(seed: Int, count: Int) -> List<Point> {
+pub fn scatter(seed: Int, count: Int) -> List<Point> {
   var rng = random.new(seed), points = List<Point>()
   while points.size < count {
     spot = Point(rng.float() * board_width, rng.float() * board_height)

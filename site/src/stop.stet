@@ -12,6 +12,12 @@ pub fn Stop.parse(site: Str?, wild: Str?) -> Stop? {
   if 1 <= number <= campsites.size { :trail(number) } else { none }
 }
 
+pub fn Stop.number(self) -> Int {
+  match self {
+    :trail(number) | :wild(number) => number
+  }
+}
+
 pub fn Stop.address(self) -> Href {
   match self {
     :trail(number) => "?site={number}"
