@@ -21,7 +21,8 @@ test "the cloth hangs from its knots, and the picnic is where the canopy should 
   expect ["210.0 210.0", "330.0 210.0", "450.0 390.0", "210.0 390.0"].all(
     corner => hem.contains(corner)
   )
-  expect tab.attribute(css(".picnic"), "transform") == "translate(360.0 300.0) rotate(-9)"
+  expect tab.attribute(css(".picnic"), "transform")
+    == "translate(360.0 300.0) rotate(-9) scale(0.85)"
 }
 
 test "the wisps blow the way that the wind shifts the knots" {

@@ -61,12 +61,12 @@ view Layers(points: [Point]) {
   if game.is_solved { <Nightfall lantern={@picnic_spot}/> }
   <Breeze wind={game.puzzle.start.wind}/>
   <Picnic at={@picnic_spot}/>
-  <Canopy corners={corners(points)}/>
+  <Canopy corners={corners(points)} peak={peak(points)}/>
+  <Poles/>
   if hand.held is some(move) { <OpenHoles peg={move.peg}/> }
   <Ropes points={points}/>
   if game.is_solved { <FairyLights corners={corners(points)}/> }
   <Bearings points={points}/>
-  <Poles/>
   <Knots points={points}/>
   if hand.held is some(move) { <Shares peg={move.peg} points={points}/> }
   if game.hint is some(move) { <HintRings move={move}/> }
@@ -76,6 +76,13 @@ view Layers(points: [Point]) {
 fn corners(points: [Point]) -> List<Point> {
   pattern = game.campsite.pattern
   pattern.points(pattern.hem).map(knot => points[knot])
+}
+
+// The cloth rises to the knots inside its hem, if there are any.
+fn peak(points: [Point]) -> Point {
+  pattern = game.campsite.pattern
+  inner = points[pattern.pegs + pattern.hem.size..]
+  if inner.is_empty() { average(corners(points)) } else { average(inner) }
 }
 
 fn hole_under(event: PointerEvent) -> Hole? {

@@ -3,7 +3,7 @@
 .cloth.lit { opacity: 0.62 }
 .stripe { fill: #fff1d6 }
 .colored { fill: currentColor }
-.shade { fill: #2a1840 }
+.shade { fill: #6b2428 }
 .hem { fill: none; stroke: #fff1d6a0; stroke-width: 1.5; stroke-linejoin: round }
 
 @media (prefers-reduced-motion: no-preference) {

@@ -4,14 +4,14 @@ import ./point { Point }
 
 const dyes: List<Literal> = ["#8f68e6", "#f2674a", "#3f8fe0", "#e8508a", "#12a5b4", "#f08a24"]
 
-pub view Canopy(corners: [Point]) {
+pub view Canopy(corners: [Point], peak: Point) {
   live edge = outline(corners)
 
   <path class="shadow" d={polygon(@edge)} transform="translate(14 11)"/>
   <g class="cloth" class.lit={game.is_solved} style.color={dyes[game.stop.number() % dyes.size]}>
-    for i, stripe in stripes(@edge) key i {
+    for i, stripe in stripes(@edge, peak) key i {
       <path class="stripe" class.colored={stripe.is_colored} d={stripe.path}/>
-      <path class="shade" d={stripe.path} opacity={0.34 * stripe.shade}/>
+      <path class="shade" d={stripe.path} opacity={0.26 * stripe.shade}/>
     }
   </g>
   <path class="hem" d={polygon(@edge)}/>

@@ -22,8 +22,7 @@ pub fn outline(corners: [Point]) -> List<Point> {
 
 // Wedges from the peak to the edge. The sun is low in the northwest, so a wedge's `shade` runs from
 // 0 on that side to 1 on the other.
-pub fn stripes(edge: [Point]) -> List<Stripe> {
-  peak = average(edge)
+pub fn stripes(edge: [Point], peak: Point) -> List<Stripe> {
   List.filled_by(edge.size, i => {
     next = edge[(i + 1) % edge.size]
     slope = edge[i].toward(next, 0.5).minus(peak)
@@ -42,5 +41,6 @@ test "the cloth passes through its corners, and curves inward between them" {
 }
 
 test "cloth that's gathered to a point can still be drawn" {
-  expect stripes(outline([Point {}, Point {}, Point {}])).all(stripe => stripe.shade == 0.5)
+  expect stripes(outline([Point {}, Point {}, Point {}]), Point {})
+    .all(stripe => stripe.shade == 0.5)
 }

@@ -1,8 +1,8 @@
 .home { fill: none; stroke: #e9b877; stroke-width: 2; stroke-dasharray: 4 4.4 }
-.open-hole { fill: #e4f7c4; stroke: #15271f; stroke-width: 2 }
+.open-hole { fill: #15271f; stroke: #d5f5b0; stroke-width: 2.2 }
 .bearing { stroke-width: 3; stroke-linecap: round; stroke-dasharray: 0.1 8; opacity: 0.85 }
-.share rect { fill: #131c2bd8 }
-.share text { fill: var(--cream); font: 600 15px var(--font-sans); text-anchor: middle }
+.share rect { fill: #131c2bee }
+.share text { font: 600 15px var(--font-sans); text-anchor: middle }
 
 .hint { fill: none; stroke: white; stroke-width: 3; filter: drop-shadow(0 0 3px var(--night)) }
 .hint path { stroke-dasharray: 8 6 }
@@ -12,3 +12,7 @@
 }
 
 @keyframes march { to { stroke-dashoffset: -14 } }
+
+@media (max-width: 520px) {
+  .share > * { scale: 1.3 }
+}

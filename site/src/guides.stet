@@ -12,7 +12,7 @@ pub view OpenHoles(peg: Size) {
 
   <circle class="home" transform="translate({point_of(@home).svg()})" r="16"/>
   for i, hole in @open key i {
-    <circle class="open-hole" transform="translate({point_of(hole).svg()})" r="5.5"/>
+    <circle class="open-hole" transform="translate({point_of(hole).svg()})" r="6"/>
   }
 }
 
@@ -31,12 +31,12 @@ pub view Bearings(points: [Point]) {
 
 // Labels each marked knot with how much of a peg's movement it follows.
 pub view Shares(peg: Size, points: [Point]) {
-  for knot in game.puzzle.marked {
+  for i, knot in game.puzzle.marked key i {
     web = game.puzzle.start.web
     percent = 100.0 * F64(web.pulls[peg][knot]) / F64(web.scale)
     <g class="share" transform="translate({points[knot].svg()})">
-      <rect x="-23" y="-51" width="46" height="22" rx="11"/>
-      <text y="-34.5">"{percent.round().to_fixed(0)}%"</text>
+      <rect x="-23" y="-39" width="46" height="22" rx="11"/>
+      <text y="-22.5" fill={Mark.all[i].color}>"{percent.round().to_fixed(0)}%"</text>
     </g>
   }
 }

@@ -7,7 +7,7 @@ pub data Pattern {
   knots: Size,
   guys: List<(Size, Size)>,   // A guy ties a peg to a knot.
   lines: List<(Size, Size)>,  // A line ties two knots.
-  hem: List<Size>,            // The cloth hangs from these knots, in clockwise order.
+  hem: List<Size>,            // The cloth hangs from the first knots, which this lists clockwise.
 }
 
 // The limits are in tenths of a pace.

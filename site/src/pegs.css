@@ -7,7 +7,7 @@ text { fill: #40220c; font: 700 18px var(--font-sans); text-anchor: middle }
 .peg[aria-disabled="true"] { cursor: default; opacity: 1 }
 .peg[aria-pressed="true"] { cursor: grabbing }
 .halo { fill: transparent }
-.peg:focus-visible .halo { stroke: var(--cream); stroke-width: 2 }
+.peg:focus-visible .halo { fill: #e9b87730; stroke: #e9b877; stroke-width: 1.5 }
 
 .head { transition: scale 0.15s }
 .peg[aria-disabled="false"]:hover .head { scale: 1.08 }

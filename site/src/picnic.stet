@@ -2,7 +2,7 @@ import ./point { Point }
 
 // The blanket and what's on it, drawn around its own middle.
 pub view Picnic(at: Point) {
-  <g class="picnic" transform="translate({at.svg()}) rotate(-9)">
+  <g class="picnic" transform="translate({at.svg()}) rotate(-9) scale(0.85)">
     <rect x="-57" y="-41" width="120" height="88" rx="5" fill="#0b1a2250"/>
     <rect x="-60" y="-44" width="120" height="88" rx="4" fill="#efe6d2"/>
     <path class="gingham" d="M-52 0 H52" stroke-width="88"/>

@@ -1,4 +1,5 @@
 // The line that says what has just happened, or what to do next.
+import ./field { Move }
 import ./game
 import ./hand
 import ./puzzle { stars_for }
@@ -10,13 +11,21 @@ live message = {
     opening = if hand.held is none { "Refused." } else { "Not there." }
     "{opening} {explain(refusal, game.puzzle, game.round.pitch.shape_after(move))}"
   } else if hand.held is some(move) {
-    "Peg {letter(move.peg)} is over {hole_name(move.to)}. Put it in any lit hole."
+    holding_message(move)
   } else if game.is_solved {
     verdict(game.round.moves, game.puzzle.par())
   } else if game.hint_level != :nothing {
     hint_message()
   } else {
     "Drag a peg to another hole, or tap the peg and then the hole."
+  }
+}
+
+fn holding_message(move: Move) -> Text {
+  if move.to == game.round.pitch.pegs[move.peg] {
+    "Put peg {letter(move.peg)} in any lit hole. A knot's label says how much of the way it will follow."
+  } else {
+    "Peg {letter(move.peg)} is over {hole_name(move.to)}. Put it in any lit hole."
   }
 }
 

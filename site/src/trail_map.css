@@ -1,6 +1,6 @@
 nav { display: grid; gap: 0.5rem; align-self: end }
 h3 { display: flex; justify-content: space-between; margin: 0; color: var(--mist); font-size: 0.85rem; font-weight: 500 }
-ol { display: grid; grid-template-columns: repeat(6, 1fr); gap: 0.35rem; margin: 0; padding: 0; list-style: none }
+ul { display: grid; grid-template-columns: repeat(6, 1fr); gap: 0.35rem; margin: 0; padding: 0; list-style: none }
 li { margin: 0 }
 
 a {

@@ -14,9 +14,9 @@ pub view TrailMap() {
     <h3>
       "The trail" <span id="total">"{logbook.total_stars} of {3 * campsites.size} stars"</span>
     </h3>
-    <ol>
+    <ul>
       for number in 1..=campsites.size { <li><Signpost number={number}/></li> }
-    </ol>
+    </ul>
     <div class="wild">
       <button on.click={router.push(tonight().address())}>
         <Icon name={icons.moon_star}/>"Tonight's site"
