@@ -5,6 +5,7 @@ import ./controls { Controls }
 import ./game
 import ./gauges { Gauges }
 import ./hand
+import ./sound
 import ./status { Status }
 import ./trail_map { TrailMap }
 
@@ -19,6 +20,15 @@ view Page() {
   <div class="page dark">
     <header>
       <h1><Icon name={icons.tent_tree}/>"Move One Tent Peg"</h1>
+      <button
+        class="ghost icon"
+        aria-label="Mute"
+        data-tip="Mute"
+        aria-pressed={sound.is_muted}
+        on.click={sound.toggle()}
+      >
+        <Icon name={if sound.is_muted { icons.volume_x } else { icons.volume_2 }}/>
+      </button>
     </header>
     <main>
       <hgroup>

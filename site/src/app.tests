@@ -46,3 +46,11 @@ test "the lights are on only while the puzzle is solved" {
   tab.click("Undo")
   expect tab.count(css(".bulb")) == 0
 }
+
+test "muting is remembered" {
+  tab = open_tab("/")
+  expect tab.attribute("Mute", "aria-pressed") == "false"
+  tab.click("Mute")
+  tab.reload()
+  expect tab.attribute("Mute", "aria-pressed") == "true"
+}

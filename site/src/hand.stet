@@ -1,6 +1,7 @@
 // The peg that the player is holding. Nothing counts as a move until it's put down.
 import ./field { Hole, Move }
 import ./game
+import ./sound
 
 // `is_pickup` is true while a press has done no more than lift a peg. The peg then stays in the
 // hand when the press ends, so that a second click can place it.
@@ -38,7 +39,19 @@ pub fn put_back() {
 pub fn put_down() {
   move = @held else return
   put_back()
+  if move.to == game.round.pitch.pegs[move.peg] { return }
   game.play(move)
+  sound_outcome()
+}
+
+fn sound_outcome() {
+  if game.refused is not none {
+    sound.creak()
+  } else if game.is_solved {
+    sound.chime()
+  } else if @shape.tightest(game.puzzle.start.web.ropes) is some(rope) {
+    sound.twang(F64(@shape.length(rope)) / F64(rope.limit))
+  }
 }
 
 pub fn nudge(east: Int, south: Int) {
