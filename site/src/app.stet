@@ -1,10 +1,12 @@
 import icons { Icon }
 import widgets/tooltips
 import ./board { Board }
+import ./commands
 import ./controls { Controls }
 import ./game
 import ./gauges { Gauges }
 import ./hand
+import ./help { Help }
 import ./sound
 import ./status { Status }
 import ./trail_map { TrailMap }
@@ -17,7 +19,7 @@ task follow_address {
 }
 
 view Page() {
-  <div class="page dark">
+  <div class="page dark" on.keydown={commands.press(event)}>
     <header>
       <h1><Icon name={icons.tent_tree}/>"Move One Tent Peg"</h1>
       <button
@@ -28,6 +30,9 @@ view Page() {
         on.click={sound.toggle()}
       >
         <Icon name={if sound.is_muted { icons.volume_x } else { icons.volume_2 }}/>
+      </button>
+      <button class="ghost" on.click={commands.perform(:help)}>
+        <Icon name={icons.book_open} class="wide-only"/>"How to play"
       </button>
     </header>
     <main>
@@ -41,6 +46,7 @@ view Page() {
       <Gauges/>
       <TrailMap/>
     </main>
+    if commands.shows_help { <Help/> }
     <tooltips.Tooltips/>
   </div>
 }

@@ -1,7 +1,7 @@
 // The count of moves, and the buttons that take them back.
 import icons { Icon }
+import ./commands { Action }
 import ./game
-import ./hand
 import ./logbook
 
 pub view Controls() {
@@ -20,42 +20,16 @@ pub view Controls() {
       </span>
     </p>
     <div class="buttons">
-      <button
-        disabled={not game.history.can_undo()}
-        on.click={
-          hand.put_back()
-          game.undo_move()
-        }
-      >
-        <Icon name={icons.undo_2}/>"Undo"
-      </button>
-      <button
-        disabled={not game.history.can_redo()}
-        on.click={
-          hand.put_back()
-          game.redo_move()
-        }
-      >
-        <Icon name={icons.redo_2}/>"Redo"
-      </button>
-      <button
-        disabled={game.round.moves == 0}
-        on.click={
-          hand.put_back()
-          game.start_over()
-        }
-      >
-        <Icon name={icons.rotate_ccw}/>"Restart"
-      </button>
-      <button
-        disabled={game.is_solved}
-        on.click={
-          hand.put_back()
-          game.ask_for_hint()
-        }
-      >
-        <Icon name={icons.lightbulb}/>"Hint"
-      </button>
+      <Control does={:undo} icon={icons.undo_2} label="Undo"/>
+      <Control does={:redo} icon={icons.redo_2} label="Redo"/>
+      <Control does={:restart} icon={icons.rotate_ccw} label="Restart"/>
+      <Control does={:hint} icon={icons.lightbulb} label="Hint"/>
     </div>
   </section>
+}
+
+view Control(does: Action, icon: icons.Drawing, label: Str) {
+  <button disabled={not commands.is_available(does)} on.click={commands.perform(does)}>
+    <Icon name={icon}/>{label}
+  </button>
 }

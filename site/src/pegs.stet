@@ -50,7 +50,5 @@ fn steer(peg: Size, event: KeyEvent) {
     event.prevent_default()
     if event.repeat { return }
     if hand.is_holding(peg) { hand.put_down() } else { hand.pick_up(peg) }
-  } else if event.key == "Escape" {
-    hand.put_back()
   }
 }

@@ -1,0 +1,37 @@
+import test_tabs { css, open_tab, role }
+import ./player { carry, drag, is_peg_in, press_keys, text }
+
+with test_tabs
+
+test "the shortcuts do what the help says" {
+  tab = open_tab("/")
+  drag(tab, (5, 1), (6, 1))
+  tab.press("ctrl+z")
+  expect is_peg_in(tab, "B", (5, 1))
+  tab.press("ctrl+shift+z")
+  expect is_peg_in(tab, "B", (6, 1))
+  press_keys(tab, "r n m h")
+  expect text(tab, "#moves") == "0" and text(tab, "h2") == "First Peg"
+  expect tab.attribute("Mute", "aria-pressed") == "true" and tab.count(css(".hint")) == 1
+  drag(tab, (5, 1), (9, 1))
+  tab.press("n")
+  expect text(tab, "h2") == "Give and Take"
+}
+
+test "an undo in the middle of a drag ends the drag" {
+  tab = open_tab("/")
+  drag(tab, (1, 1), (2, 1))
+  carry(tab, (5, 1), (7, 1))
+  tab.press("ctrl+z")
+  tab.pointer_up()
+  expect text(tab, "#moves") == "0" and is_peg_in(tab, "B", (5, 1))
+}
+
+test "the game hears no keys while the help is open" {
+  tab = open_tab("/")
+  drag(tab, (1, 1), (2, 1))
+  if each(true, false) { tab.click("How to play") } else { tab.press("?") }
+  expect tab.is_visible(role(:dialog))
+  press_keys(tab, "r escape")
+  expect not tab.is_visible(role(:dialog)) and text(tab, "#moves") == "1"
+}

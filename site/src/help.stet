@@ -1,0 +1,31 @@
+import widgets/dialog
+import widgets/shortcuts
+import ./commands
+
+pub view Help() {
+  <dialog.Dialog class="help" aria-label="How to play" on.close={commands.close_help()}>
+    <h2 tabindex="-1" autofocus>"How to play"</h2>
+    <p>
+      <strong>"Bring each marked knot over its pole,"</strong>
+      " so that it fits inside the ring with the same emblem. Move one peg at a time."
+    </p>
+    <p>
+      <strong>"Every knot settles at the average of what it's tied to,"</strong>
+      " shifted a little by the wind. So all the knots go the same way as your peg, each by its own share of the distance."
+    </p>
+    <p>
+      <strong>"A rope stretches only so far."</strong>
+      " It turns orange near its limit, and red if a move would take it further. That move is refused, and costs nothing. Holes are one pace apart."
+    </p>
+    <p>
+      <strong>"Match par for three stars,"</strong>
+      " or take up to twice par for two. Undo and hints are free."
+    </p>
+    <h3>"Keys"</h3>
+    <p>"Tab to a peg, carry it with the arrow keys, and put it down with Enter."</p>
+    <shortcuts.Sheet commands={commands.all}/>
+    <footer>
+      <button class="primary" on.click={commands.close_help()}>"Back to the picnic"</button>
+    </footer>
+  </dialog.Dialog>
+}
