@@ -4,6 +4,7 @@ import random { Rng }
 import ./campsite { Campsite }
 import ./field { Hole, Move, Wind, all_holes }
 import ./pitch { Pitch }
+import ./puzzle { Puzzle }
 import ./trail { campsites }
 
 const first_names = [
@@ -17,13 +18,15 @@ pub fn wild_campsite(number: Int) -> Campsite {
   var rng = random.new(number)
   loop {
     site = propose(edit rng) else continue
-    puzzle = site.puzzle() else continue
-
-    // A knot that starts almost over its pole makes a dull puzzle.
-    if puzzle.marked.all(knot => puzzle.start.shape.distance(puzzle.goal.shape, knot) > 6) {
-      return site
-    }
+    if site.puzzle() is some(puzzle) and is_inviting(puzzle) { return site }
   }
+}
+
+// No knot starts almost over its pole, and the canopy isn't bunched up.
+fn is_inviting(puzzle: Puzzle) -> Bool {
+  shape = puzzle.start.shape
+  puzzle.marked.all(knot => shape.distance(puzzle.goal.shape, knot) > 6)
+    and puzzle.start.web.ropes.all(rope => shape.length(rope) > 12)
 }
 
 // Borrows the ropes of a campsite on the trail, other than the first, which has only one mark.
