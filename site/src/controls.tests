@@ -58,3 +58,23 @@ test "a hint names a peg, and then its hole, and lasts until a move is made" {
   click_hole(tab, (8, 6))
   expect tab.count(css(".hint")) == 0
 }
+
+test "a hint says so when the pegs are too far astray" {
+  tab = open_tab("/?site=4")
+  var pegs = [(0, 3), (4, 1), (10, 8), (1, 6)]
+  tangle = [
+    (3, 0, 6), (1, 2, 8), (0, 0, 8), (2, 2, 4), (3, 1, 2), (1, 0, 2), (2, 1, 6), (0, 7, 1),
+    (1, 8, 0), (0, 9, 6), (3, 0, 5), (1, 0, 8),
+  ]
+  for (peg, x, y) in tangle {
+    drag(tab, pegs[peg], (x, y))
+    pegs[peg] = (x, y)
+  }
+
+  tab.click("Hint")
+  expect text(tab, "#status")
+    == "The camper can't see a way from here. Undo some moves, or restart."
+  tab.click("Restart")
+  tab.click("Hint")
+  expect tab.count(css("#hinted-peg")) == 1
+}

@@ -30,7 +30,7 @@ fn holding_message(move: Move) -> Text {
 }
 
 fn hint_message() -> Text {
-  move = game.hint else return "The camper can't see a way from here. Undo a move, and ask again."
+  move = game.hint else return "The camper can't see a way from here. Undo some moves, or restart."
   opening = "The camper would move peg {letter(move.peg)}"
   if game.hint_level == :peg { return "{opening} next. Ask again to see where." }
   "{opening} to {hole_name(move.to)}."
