@@ -54,3 +54,24 @@ test "muting is remembered" {
   tab.reload()
   expect tab.attribute("Mute", "aria-pressed") == "true"
 }
+
+test "the page fits a phone, and choosing a campsite brings its board into view" {
+  tab = open_tab("/?site=12")
+  tab.resize(340, 600)
+  expect not tab.overflows_horizontally(css("html"))
+  tab.click("Random site")
+  expect tab.bounding_box(css("#board")).y > 0.0
+}
+
+test "a knot fits inside its pole's ring just when it's within a fifth of a pace" {
+  tab = open_tab("/")
+
+  // The ring's line is 3 wide, so its inner edge is at 25, which leaves the knot 12 to spare.
+  expect tab.attribute(css(".ring"), "r") == "26.5"
+  expect tab.attribute(css(".marked-knot > circle"), "r") == "13"
+}
+
+test "random use breaks nothing" {
+  set_time_limit(120s)
+  open_tab("/").run_random_steps(60)
+}

@@ -68,9 +68,9 @@ view Layers(points: [Point]) {
   if game.is_solved { <FairyLights corners={corners(points)}/> }
   <Bearings points={points}/>
   <Knots points={points}/>
-  if hand.held is some(move) { <Shares peg={move.peg} points={points}/> }
   if game.hint is some(move) { <HintRings move={move}/> }
   <Pegs points={points}/>
+  if hand.held is some(move) { <Shares peg={move.peg} points={points}/> }
 }
 
 fn corners(points: [Point]) -> List<Point> {

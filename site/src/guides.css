@@ -1,6 +1,7 @@
 .home { fill: none; stroke: #e9b877; stroke-width: 2; stroke-dasharray: 4 4.4 }
 .open-hole { fill: #15271f; stroke: #d5f5b0; stroke-width: 2.2 }
 .bearing { stroke-width: 3; stroke-linecap: round; stroke-dasharray: 0.1 8; opacity: 0.85 }
+.share { pointer-events: none }
 .share rect { fill: #131c2bee }
 .share text { font: 600 15px var(--font-sans); text-anchor: middle }
 

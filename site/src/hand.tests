@@ -106,3 +106,22 @@ test "with reduced motion, the knots go straight to their balance" {
   drag(tab, (5, 1), (7, 1))
   expect tab.attribute(css(".marked-knot"), "transform") == "translate(405.0 210.0)"
 }
+
+test "every overstrained rope is marked, and the worst one is named" {
+  // The middle knot would be at (5, 4.25), so the two ropes from there to A would span 6.56 paces.
+  tab = open_tab("/?site=3")
+  carry(tab, (4, 1), (0, 0))
+  expect text(tab, "#status")
+    == "Not there. The rope from peg A to the sun knot would stretch to 3.3 paces, and its limit is 2.9. 1 other rope would be overstrained too."
+  expect tab.count(css(".overstrained")) == 2
+}
+
+test "a finger can tap a peg and then its hole" {
+  tab = open_tab("/")
+  for x in [360.0, 480.0] {
+    tab.finger_down(css("#board"), x, 120.0)
+    tab.finger_up()
+  }
+
+  expect is_peg_in(tab, "B", (7, 1))
+}

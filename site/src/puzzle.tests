@@ -18,3 +18,12 @@ test "a puzzle needs an allowed plan, marks on knots, and something to do" {
 }
 
 expect [2, 3, 4, 6, 7].map(moves => stars_for(moves, 3)) == [3, 3, 2, 2, 1]
+
+test "a knot is over its pole up to exactly a fifth of a pace away" {
+  puzzle = Puzzle.set(hammock(), plan, [2]) else panic("the plan is allowed")
+  var shape = copy puzzle.goal.shape
+  shape.xs[2] += 2 * shape.tenth
+  expect puzzle.is_over_pole(shape, 2)
+  shape.ys[2] += 1
+  expect not puzzle.is_over_pole(shape, 2)
+}

@@ -9,7 +9,7 @@ fn move(letter: u8, x: Column, y: Row) -> Move { Move { peg: letter - 'A', to: H
 pub const campsites: List<Campsite> = [
   Campsite {
     name: "First Peg",
-    tip: "Bring the sun knot over its pole. A knot goes only part of the way that a peg does.",
+    tip: "Bring the sun knot over its pole, in the dashed ring. Try pulling peg B to the right.",
     pattern: patterns.cross,
     guy_limit: 33,
     line_limit: 36,
