@@ -7,6 +7,21 @@
 pub data Rope { from: Size, to: Size, limit: Size }
 
 pub fn tied_to(ropes: [Rope], point: Int) -> List<Size> {
+  claim result.size == ropes.count(rope => rope.from == point or rope.to == point)
+  claim every other in result {
+    any rope in ropes {
+      (rope.from, rope.to) == (point, other) or (rope.from, rope.to) == (other, point)
+    }
+  }
+
+  claim every rope in ropes {
+    if rope.from == point { result.has(rope.to) }
+  }
+
+  claim every rope in ropes {
+    if rope.to == point { result.has(rope.from) }
+  }
+
   ropes
     .filter(rope => rope.from == point or rope.to == point)
     .map(rope => if rope.from == point { rope.to } else { rope.from })

@@ -102,8 +102,12 @@ pub fn Pitch.make(edit self, move: Move) -> Refusal? {
 
 // The pitch that these moves lead to, or none if one of them is refused.
 pub fn Pitch.after(self, moves: [Move]) -> Pitch? {
-  var pitch = self
+  claim if result is some(end) { end.web == @web and end.wind == @wind }
+
+  var pitch = copy self
   for move in moves {
+    invariant pitch.web == @web and pitch.wind == @wind
+
     if pitch.make(move) is not none { return none }
   }
 

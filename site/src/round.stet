@@ -11,7 +11,13 @@ pub fn Round.play(edit self, move: Move) -> Refusal? {
 
   // The player is charged one move if a peg changed holes, and otherwise nothing.
   claim @moves == old @moves + (if @pitch.pegs == old @pitch.pegs { 0 } else { 1 })
-  claim if result is not none { identical(self, old self) }
+  claim if result is not none {
+    identical(self, old self) and result == old @pitch.refusal(move)
+  }
+
+  claim if result is none {
+    @pitch.pegs == (old @pitch.pegs).with_item_at(move.peg, move.to)
+  }
 
   if @pitch.pegs[move.peg] == move.to { return none }
   if @pitch.make(move) is some(refusal) { return refusal }
