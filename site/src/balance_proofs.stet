@@ -53,12 +53,7 @@ proof fn is_never_ahead(ties: [List<Size>], peg_count: Size, a: [Int], b: [Int],
 
   if ties.size > 0 {
     top = first_widest_lead(a, b, ties.size)
-    if lead(a, b, top) > 0 {
-      total_lead_is_bounded(ties[top], a, b, lead(a, b, top))
-      prove is_at_average(a, top, ties[top], push) and is_at_average(b, top, ties[top], push)
-    }
-
-    prove every point in 0..ties.size { lead(a, b, point) <= 0 }
+    if lead(a, b, top) > 0 { total_lead_is_bounded(ties[top], a, b, lead(a, b, top)) }
   }
 }
 

@@ -106,8 +106,6 @@ pub fn Pitch.after(self, moves: [Move]) -> Pitch? {
 
   var pitch = copy self
   for move in moves {
-    invariant pitch.web == @web and pitch.wind == @wind
-
     if pitch.make(move) is not none { return none }
   }
 

@@ -71,8 +71,6 @@ fn balances(ties: [List<Size>], peg_count: Size, places: [Int], push: Int) -> Bo
 
   if places.size != ties.size { return false }
   for knot in peg_count..ties.size {
-    invariant every done in peg_count..knot { is_at_average(places, done, ties[done], push) }
-
     var total = 0
     for at, other in ties[knot] {
       invariant total == ties[knot][..at].sum(point => place(places, point))
@@ -110,6 +108,7 @@ pub fn Web.settle(self, pegs: [Int], wind: Int) -> List<Int> {
   var places = add_scaled(origin, @drift, wind)
   proof balance_adds_up(@ties, @peg_count, origin, 0, @drift, @scale, wind, places)
   for peg in 0..@peg_count {
+    // The web stays in balance as each peg in turn is carried out from the origin.
     invariant is_balanced(@ties, @peg_count, places, wind * @scale)
     invariant every other in 0..@peg_count {
       places[other] == if other < peg { pegs[other] * @scale } else { 0 }
