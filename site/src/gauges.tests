@@ -19,3 +19,23 @@ test "the gauges follow a peg as it's carried" with test_tabs {
   expect text(tab, ".pole-gauge") == "Sun knot over its pole"
   expect tab.count(css(".pole.covered")) == 1
 }
+
+test "each knot, pole and gauge has the right emblem" with test_tabs {
+  // The middle knot starts at (6, 4.5) and ends at (5, 3.75). The sun is halfway from there to peg
+  // A, and the moon is halfway to C.
+  tab = open_tab("/?site=3")
+  expect text(tab, ".pole-gauge") == "Sun knot 2.2 paces off | Moon knot 1.8 paces off"
+  expect tab.attribute(css("[transform='translate(360.0 225.0)'] > circle"), "fill") == "#ffd23f"
+  expect tab.attribute(css("[transform='translate(510.0 435.0)'] > circle"), "fill") == "#8fd8ff"
+  expect tab.attribute(css(".pole[transform='translate(240.0 172.5)']"), "color") == "#ffd23f"
+  expect tab.attribute(css(".pole[transform='translate(450.0 352.5)']"), "color") == "#8fd8ff"
+}
+
+test "ropes near their limit turn orange, and the gauge turns red only past it" with test_tabs {
+  // D's two ropes are each 2.795 long, and the next longest are 2.36.
+  tab = open_tab("/?site=3")
+  expect tab.count(css(".taut")) == 2 and tab.count(css(".taut .cord[d*='270.0 405.0']")) == 2
+  expect text(tab, "#tightest dd") == "2.8 of 2.9 paces" and text(tab, ".past") == ""
+  carry(tab, (4, 1), (0, 0))
+  expect text(tab, ".past") == "3.3 of 2.9 paces"
+}

@@ -48,7 +48,7 @@ pub view Poles() {
       class="pole"
       class.covered={game.puzzle.is_over_pole(hand.shape, knot)}
       transform="translate({@goal[knot].svg()})"
-      style.color={mark.color}
+      color={mark.color}
     >
       <circle class="footing" r={ring_radius + 4.0}/>
       <circle class="ring" r={ring_radius + 1.5} pathLength="48"/>
