@@ -17,13 +17,13 @@ pub fn Shape.overstrains(self, rope: Rope) -> Bool {
   not is_within(@xs[rope.to] - @xs[rope.from], @ys[rope.to] - @ys[rope.from], rope.limit * @tenth)
 }
 
-// Whether a point is within so many tenths of a pace of where another shape of the same web has it.
 pub spec fn is_close(shape: Shape, other: Shape, point: Int, tenths: Size) -> Bool {
   east = place(shape.xs, point) - place(other.xs, point)
   south = place(shape.ys, point) - place(other.ys, point)
   east * east + south * south <= (tenths * shape.tenth) * (tenths * shape.tenth)
 }
 
+// Whether a point is within so many tenths of a pace of where another shape of the same web has it.
 pub fn Shape.is_near(self, other: Shape, point: Int, tenths: Size) -> Bool {
   claim result == is_close(self, other, point, tenths)
 
