@@ -30,14 +30,14 @@ The rules use exact fractions, so rounding never decides one. These are proved f
 | The same pegs and wind give the same shape, whatever the order of moves. | `move_order_never_matters` in pitch.stet |
 | A move is refused just when its hole is taken or it would overstrain a rope. A refusal for strain lists exactly the ropes at fault. | `Pitch.refusal` |
 | A refused move changes nothing. An allowed one moves just that peg, and counts as one move if the peg changed holes. | `Pitch.make`, `Round.play` in round.stet |
-| Every puzzle's poles come from a layout that allowed moves reach in par, and no puzzle starts solved. | `Puzzle` in puzzle.stet |
+| Every puzzle's poles come from the layout that its plan of allowed moves reaches, and no puzzle starts solved. | `Puzzle` in puzzle.stet |
 
 The proofs have two limits. The elimination that solves a web's equations isn't proved, so its answer is checked each time that a web is tied. And they say nothing of a call that panics, as one would if a huge web overflowed.
 
 ## What's only tested
 
 - Every campsite on the trail makes a puzzle, and is small enough not to overflow. Its shapes and refusals match a slow model.
-- No campsite on the trail can be solved in fewer moves than its par, by an exhaustive search in par.tests.
+- Each campsite on the trail can be played in par, and in no fewer moves, by an exhaustive search in par.tests.
 - A number always makes a wild campsite, and the same one. Hints lead to a solution, or say that they've found none.
 - All that the page shows and does: the drawing, the marking of ropes, the gauges, dragging, touch, keys, undo, stars and saving. The wobble after a move is only for show, and is tested to end on the exact shape.
 
