@@ -31,31 +31,39 @@ fn is_inviting(puzzle: Puzzle) -> Bool {
 
 // Borrows the ropes of a campsite on the trail, other than the first, which has only one mark.
 fn propose(edit rng: Rng) -> Campsite? {
-  model = campsites[rng.between(1, campsites.size - 1)]
+  model = campsites[between(edit rng, 1, campsites.size - 1)]
   finished = (try model.puzzle()).goal
-  wind = Wind { x: rng.between(-2, 2), y: rng.between(-2, 2) }
-  neat = finished.pegs.map(hole => hole.shifted(rng.between(-1, 1), rng.between(-1, 1)))
+  wind = Wind { x: between(edit rng, -2, 2), y: between(edit rng, -2, 2) }
+  neat = finished.pegs.map(hole => hole.shifted(between(edit rng, -1, 1), between(edit rng, -1, 1)))
   var pitch = try Pitch.raise(finished.web, wind, neat)
 
   var plan = List<Move>()
-  move_count = rng.between(2, min(model.marked.size, 4))
+  move_count = between(edit rng, 2, min(model.marked.size, 4))
   for home in rng.sample(neat, move_count) {
     peg = try neat.find(home)
     choices =
       all_holes.filter(to => is_a_stride(home, to) and pitch.refusal(Move { peg, to }) is none)
-    pitch = try pitch.after([Move { peg, to: try rng.choice(choices) }])
+    pitch = try pitch.after([Move { peg, to: try one_of(edit rng, choices) }])
     plan.insert(0, Move { peg, to: home })
   }
 
   Campsite {
     ..model,
-    name: "{try rng.choice(first_names)} {try rng.choice(last_names)}",
+    name: "{try one_of(edit rng, first_names)} {try one_of(edit rng, last_names)}",
     tip: "The camper would put this right in {plan.size} moves. Can you match that?",
     wind,
     pegs: pitch.pegs,
     plan,
     marked: rng.sample(model.pattern.hem, model.marked.size),
   }
+}
+
+// Stet promises that `below` and `sample` will give the same numbers in later releases, but doesn't
+// say so of its own `between` and `choice`. An address has to outlast a release.
+fn between(edit rng: Rng, low: Int, high: Int) -> Int { low + rng.below(high - low + 1) }
+
+fn one_of<T: Copy>(edit rng: Rng, items: [T]) -> T? {
+  if items.is_empty() { none } else { items[rng.below(items.size)] }
 }
 
 // From two to four paces, which is enough to notice and seldom tangles the cloth.
