@@ -22,6 +22,13 @@ pub fn tied_to(ropes: [Rope], point: Int) -> List<Size> {
     if rope.to == point { result.has(rope.from) }
   }
 
+  // Two ropes between the same points pull twice as hard as one.
+  claim every other: Size {
+    result.count(tie => tie == other) == ropes.count(
+      rope => (rope.from, rope.to) == (point, other) or (rope.from, rope.to) == (other, point)
+    )
+  }
+
   ropes
     .filter(rope => rope.from == point or rope.to == point)
     .map(rope => if rope.from == point { rope.to } else { rope.from })

@@ -25,23 +25,31 @@ pub type Web {
   claim every peg in 0..@peg_count { is_balanced(@ties, @peg_count, @pulls[peg], 0) }
   claim every peg in 0..@peg_count { moves_one_peg(@pulls[peg], @peg_count, peg, @scale) }
 
-// Gives none if a rope ends nowhere, or a knot isn't tied to a peg or to an earlier knot.
+// Every rope ends at a point, and every knot is tied to a peg or to an earlier knot.
+pub spec fn is_well_tied(peg_count: Int, point_count: Int, ropes: [Rope]) -> Bool {
+  peg_count <= point_count
+    and (every rope in ropes { rope.from < point_count and rope.to < point_count })
+    and every knot in peg_count..point_count {
+      any rope in ropes { max(rope.from, rope.to) == knot and rope.from != rope.to }
+    }
+}
+
+// Gives none unless the ropes are well tied.
 pub fn Web.tie(peg_count: Size, point_count: Size, take ropes: List<Rope>) -> Web? {
   claim if result is some(web) {
     web.peg_count == peg_count and web.ties.size == point_count and web.ropes == old ropes
   }
 
+  claim (result is not none)
+    == (is_well_tied(peg_count, point_count, old ropes)
+      and is_solved_rightly(peg_count, point_count, old ropes))
+
   if peg_count > point_count { return none }
   if ropes.any(rope => rope.from >= point_count or rope.to >= point_count) { return none }
-  ties = List.filled_by(point_count, point => tied_to(ropes, point))
+  ties = all_ties(point_count, ropes)
   if not is_anchored(ties, peg_count) { return none }
 
-  solution =
-    try equations.solve(List.filled_by(point_count, point => equation(ties, peg_count, point)))
-  scale = solution.denominator
-  pulls = List.filled_by(peg_count, peg => solution.numerators.map(row => row[peg]))
-  drift = solution.numerators.map(row => row[peg_count])
-
+  Answer { scale, pulls, drift } = try solve(ties, peg_count)
   if scale <= 0 or not balances(ties, peg_count, drift, scale) { return none }
   for peg in 0..peg_count {
     if drift[peg] != 0 or not balances(ties, peg_count, pulls[peg], 0) { return none }
@@ -49,6 +57,36 @@ pub fn Web.tie(peg_count: Size, point_count: Size, take ropes: List<Rope>) -> We
   }
 
   Web { peg_count, ropes, ties, scale, pulls, drift }
+}
+
+fn all_ties(point_count: Size, ropes: [Rope]) -> List<List<Size>> {
+  List.filled_by(point_count, point => tied_to(ropes, point))
+}
+
+// What the elimination says that a Web's fields of the same names should be.
+data Answer { scale: Int, pulls: List<List<Int>>, drift: List<Int> }
+
+// This should be true of all ropes that are well tied, but that's only tested.
+pub spec fn is_solved_rightly(peg_count: Size, point_count: Size, ropes: [Rope]) -> Bool {
+  ties = all_ties(point_count, ropes)
+  answer = solve(ties, peg_count) else return false
+  answer.scale > 0
+    and is_balanced(ties, peg_count, answer.drift, answer.scale)
+    and every peg in 0..peg_count {
+      answer.drift[peg] == 0
+        and is_balanced(ties, peg_count, answer.pulls[peg], 0)
+        and moves_one_peg(answer.pulls[peg], peg_count, peg, answer.scale)
+    }
+}
+
+fn solve(ties: [List<Size>], peg_count: Size) -> Answer? {
+  solution =
+    try equations.solve(List.filled_by(ties.size, point => equation(ties, peg_count, point)))
+  Answer {
+    scale: solution.denominator,
+    pulls: List.filled_by(peg_count, peg => solution.numerators.map(row => row[peg])),
+    drift: solution.numerators.map(row => row[peg_count]),
+  }
 }
 
 // A point's equation, which has a right-hand side for each peg and then one for the wind.
@@ -67,7 +105,7 @@ fn equation(ties: [List<Size>], peg_count: Size, point: Int) -> List<Int> {
 }
 
 fn balances(ties: [List<Size>], peg_count: Size, places: [Int], push: Int) -> Bool {
-  claim if result { is_balanced(ties, peg_count, places, push) }
+  claim result == is_balanced(ties, peg_count, places, push)
 
   if places.size != ties.size { return false }
   for knot in peg_count..ties.size {

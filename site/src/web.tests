@@ -30,3 +30,30 @@ test "any anchored web can be tied" (extra: [(Point, Point); 8]) {
   for (from, to) in extra { ends.push((from, to)) }
   expect Web.tie(3, 9, ropes_between(ends)) is not none
 }
+
+// The elimination isn't proved, and a wrong answer from it would refuse a good web.
+test "every web of five points is tied just when it's anchored" {
+  pairs: List<(Size, Size)> = [
+    (0, 1), (0, 2), (0, 3), (0, 4), (2, 1), (3, 1), (4, 1), (2, 3), (4, 2), (3, 4),
+  ]
+  for peg_count in 0..=6 {
+    for chosen in 0..1 << pairs.size {
+      var ends = List<(Size, Size)>()
+      for bit, pair in pairs {
+        if ((chosen >> bit) & 1) == 1 { ends.push(pair) }
+      }
+
+      var is_good = peg_count <= 5
+      for knot in peg_count..5 {
+        if not ends.any(((a, b)) => max(a, b) == knot) { is_good = false }
+      }
+
+      expect (Web.tie(peg_count, 5, ropes_between(ends)) is not none) == is_good
+    }
+  }
+}
+
+test "a second rope between two points pulls as hard as the first" {
+  web = Web.tie(2, 3, ropes_between([(0, 2), (2, 0), (2, 1)])) else panic("it's anchored")
+  expect web.settle([0, 90], 0) == [0, 90, 30].map(place => place * web.scale)
+}
