@@ -42,14 +42,31 @@ fn settle(web: Web, wind: Wind, pegs: [Hole]) -> Shape {
   }
 }
 
-// Gives none unless each of the web's pegs has a hole of its own, and every rope holds.
+// Each of the web's pegs has a hole of its own, and the web can settle there with every rope
+// holding.
+pub spec fn can_stand(web: Web, wind: Wind, pegs: [Hole]) -> Bool {
+  (every later in 0..pegs.size {
+    every earlier in 0..later { pegs[earlier] != pegs[later] }
+  })
+    and any shape: Shape {
+      is_settled(shape, web, wind, pegs)
+        and every rope in web.ropes { not is_too_long(shape, rope) }
+    }
+}
+
 pub fn Pitch.raise(take web: Web, wind: Wind, take pegs: List<Hole>) -> Pitch? {
+  claim (result is not none) == can_stand(old web, wind, old pegs)
+  claim if result is some(pitch) {
+    pitch.web == old web and pitch.wind == wind and pitch.pegs == old pegs
+  }
+
   if pegs.size != web.peg_count { return none }
   for peg, hole in pegs {
     if pegs[..peg].has(hole) { return none }
   }
 
   shape = settle(web, wind, pegs)
+  proof settles_one_way(shape, web, wind, pegs)
   if web.ropes.any(rope => shape.overstrains(rope)) { return none }
   Pitch { web, wind, pegs, shape }
 }
@@ -71,13 +88,19 @@ pub fn Pitch.refusal(self, move: Move) -> Refusal? {
   spec after = @shape_after(move)
   claim (result is none)
     == (not is_taken and every rope in @web.ropes { not is_too_long(after, rope) })
+  claim (result is none) == can_stand(@web, @wind, @pegs.with_item_at(move.peg, move.to))
   claim (result is some(:occupied(_))) == is_taken
+  claim if result is some(:occupied(peg)) {
+    0 <= peg < @pegs.size and peg != move.peg and @pegs[peg] == move.to
+  }
+
   claim if result is some(:overstrained(ropes)) {
     ropes == @web.ropes.filter(rope => is_too_long(after, rope))
   }
 
   if @pegs.find(move.to) is some(peg) and peg != move.peg { return :occupied(peg) }
   shape = @shape_after(move)
+  proof settles_one_way(shape, @web, @wind, @pegs.with_item_at(move.peg, move.to))
   strained = @web.ropes.filter(rope => shape.overstrains(rope))
   if strained.is_empty() { none } else { :overstrained(strained) }
 }
@@ -100,13 +123,34 @@ pub fn Pitch.make(edit self, move: Move) -> Refusal? {
   none
 }
 
-// The pitch that these moves lead to, or none if one of them is refused.
+// Where the pegs are after these moves, whether or not they're allowed.
+pub spec fn layout_after(pegs: [Hole], moves: [Move]) -> [Hole] {
+  claim result.size == pegs.size
+
+  last = moves.last() else return pegs
+  before = layout_after(pegs, moves[..moves.size - 1])
+  if last.peg < pegs.size { before.with_item_at(last.peg, last.to) } else { before }
+}
+
+// Each move is of a peg that exists, and the canopy can stand after every one of them.
+pub spec fn can_follow(start: Pitch, moves: [Move]) -> Bool {
+  every i, move in moves {
+    move.peg < start.pegs.size
+      and can_stand(start.web, start.wind, layout_after(start.pegs, moves[..i + 1]))
+  }
+}
+
+// The pitch that these moves lead to, or none if one of them is refused or names no peg.
 pub fn Pitch.after(self, moves: [Move]) -> Pitch? {
   claim if result is some(end) { end.web == @web and end.wind == @wind }
+  claim if result is some(end) { end.pegs == layout_after(@pegs, moves) }
+  claim (result is not none) == can_follow(self, moves)
 
   var pitch = copy self
-  for move in moves {
-    if pitch.make(move) is not none { return none }
+  for at, move in moves {
+    invariant pitch.pegs == layout_after(@pegs, moves[..at]) and can_follow(self, moves[..at])
+
+    if move.peg >= pitch.pegs.size or pitch.make(move) is not none { return none }
   }
 
   pitch
@@ -117,6 +161,22 @@ pub proof fn move_order_never_matters(a: Pitch, b: Pitch) {
   require a.web == b.web and a.wind == b.wind and a.pegs == b.pegs
   claim a.shape == b.shape
 
-  balance_is_unique(a.web.ties, a.web.peg_count, a.shape.xs, b.shape.xs, a.wind.x * a.web.scale)
-  balance_is_unique(a.web.ties, a.web.peg_count, a.shape.ys, b.shape.ys, a.wind.y * a.web.scale)
+  settles_one_way(a.shape, a.web, a.wind, a.pegs)
+}
+
+// No move is a trap, since the peg can always be put back where it was.
+pub proof fn any_move_can_be_taken_back(before: Pitch, move: Move, after: Pitch) {
+  require move.peg < before.pegs.size and after.web == before.web and after.wind == before.wind
+  require after.pegs == before.pegs.with_item_at(move.peg, move.to)
+  claim after.refusal(Move { ..move, to: before.pegs[move.peg] }) is none
+}
+
+proof fn settles_one_way(shape: Shape, web: Web, wind: Wind, pegs: [Hole]) {
+  require is_settled(shape, web, wind, pegs)
+  claim every other: Shape {
+    if is_settled(other, web, wind, pegs) { other == shape }
+  } by {
+    balance_is_unique(web.ties, web.peg_count, shape.xs, other.xs, wind.x * web.scale)
+    balance_is_unique(web.ties, web.peg_count, shape.ys, other.ys, wind.y * web.scale)
+  }
 }

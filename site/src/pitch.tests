@@ -32,3 +32,10 @@ test "a canopy can't be raised against the rules" {
   expect Pitch.raise(hammock_web(), Wind {}, [Hole(2, 4), Hole(2, 4)]) is none
   expect Pitch.raise(hammock_web(), Wind {}, [Hole(2, 4), Hole(8, 4)]) is none
 }
+
+test "a series of moves is refused at any bad step, even one that a later step would mend" {
+  (down, too_far) = (Move { peg: 1, to: Hole(6, 6) }, Move { peg: 1, to: Hole(10, 4) })
+  expect hammock().after([down, Move { peg: 0, to: Hole(2, 5) }])?.pegs == [Hole(2, 5), Hole(6, 6)]
+  expect hammock().after([too_far, down]) is none
+  expect hammock().after([Move { peg: 2, to: Hole(0, 0) }]) is none
+}

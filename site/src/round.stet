@@ -4,16 +4,20 @@ import ./pitch { Pitch, Refusal }
 
 pub type Round { pub readonly pitch: Pitch, pub readonly moves: Int }
 
-pub fn Round.new(take pitch: Pitch) -> Round { Round { pitch, moves: 0 } }
+pub fn Round.new(take pitch: Pitch) -> Round {
+  claim result.pitch == old pitch and result.moves == 0
+
+  Round { pitch, moves: 0 }
+}
 
 pub fn Round.play(edit self, move: Move) -> Refusal? {
   require move.peg < @pitch.pegs.size
 
   // The player is charged one move if a peg changed holes, and otherwise nothing.
   claim @moves == old @moves + (if @pitch.pegs == old @pitch.pegs { 0 } else { 1 })
-  claim if result is not none {
-    identical(self, old self) and result == old @pitch.refusal(move)
-  }
+  claim result == old @pitch.refusal(move)
+  claim @pitch.web == old @pitch.web and @pitch.wind == old @pitch.wind
+  claim if result is not none { identical(self, old self) }
 
   claim if result is none {
     @pitch.pegs == (old @pitch.pegs).with_item_at(move.peg, move.to)
