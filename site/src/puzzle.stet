@@ -1,6 +1,6 @@
 // A puzzle is a pitch to start from, and poles to bring its marked knots over.
 import ./field { Move }
-import ./pitch { Pitch }
+import ./pitch { Pitch, can_follow, layout_after, move_order_never_matters }
 import ./shape { Shape, is_close }
 
 // A knot is over its pole when it's within this many tenths of a pace.
@@ -15,13 +15,39 @@ pub type Puzzle {
   pub readonly marked: List<Size>,
 }
   claim @start.after(@plan) == some(@goal)
+  claim can_follow(@start, @plan) and leads_to(@start, @plan, @goal)
   claim every knot in @marked { @start.web.peg_count <= knot < @start.web.ties.size }
   claim any knot in @marked { not is_close(@start.shape, @goal.shape, knot, pole_reach) }
+
+// `end` is the same canopy as `start`, in the same wind, with its pegs where the plan leaves them.
+spec fn leads_to(start: Pitch, plan: [Move], end: Pitch) -> Bool {
+  end.web == start.web and end.wind == start.wind and end.pegs == layout_after(start.pegs, plan)
+}
+
+pub spec fn can_be_set(start: Pitch, plan: [Move], marked: [Size]) -> Bool {
+  can_follow(start, plan)
+    and (every knot in marked { start.web.peg_count <= knot < start.web.ties.size })
+    and any goal: Pitch {
+      leads_to(start, plan, goal)
+        and any knot in marked { not is_close(start.shape, goal.shape, knot, pole_reach) }
+    }
+}
 
 // Gives none if the plan has a move that's refused, a mark isn't on a knot, or the puzzle would be
 // solved before it began.
 pub fn Puzzle.set(take start: Pitch, take plan: List<Move>, take marked: List<Size>) -> Puzzle? {
+  claim (result is not none) == can_be_set(old start, old plan, old marked)
+  claim if result is some(puzzle) {
+    puzzle.start == old start and puzzle.plan == old plan and puzzle.marked == old marked
+  }
+
   goal = try start.after(plan)
+  prove every end: Pitch {
+    if leads_to(start, plan, end) { end.shape == goal.shape }
+  } by {
+    move_order_never_matters(end, goal)
+  }
+
   if not marked.all(knot => start.web.peg_count <= knot < start.web.ties.size) { return none }
   if marked.all(knot => start.shape.is_near(goal.shape, knot, pole_reach)) { return none }
   Puzzle { start, plan, goal, marked }
@@ -30,6 +56,9 @@ pub fn Puzzle.set(take start: Pitch, take plan: List<Move>, take marked: List<Si
 pub fn Puzzle.par(self) -> Int { @plan.size }
 
 pub fn Puzzle.is_over_pole(self, shape: Shape, knot: Int) -> Bool {
+  // The 2 is the fifth of a pace that the player is promised.
+  claim result == is_close(shape, @goal.shape, knot, 2)
+
   shape.is_near(@goal.shape, knot, pole_reach)
 }
 
@@ -46,6 +75,9 @@ spec fn covers_poles(puzzle: Puzzle, shape: Shape) -> Bool {
 pub proof fn every_puzzle_can_be_solved_in_par(puzzle: Puzzle) {
   claim not covers_poles(puzzle, puzzle.start.shape)
   claim puzzle.start.after(puzzle.plan) is some(end) and covers_poles(puzzle, end.shape)
+  claim puzzle.par() == puzzle.plan.size > 0
+
+  if puzzle.plan.is_empty() { move_order_never_matters(puzzle.start, puzzle.goal) }
 }
 
 // Three stars for par, two for up to twice par, and one for finishing at all.

@@ -15,6 +15,8 @@ const first_names = [
 const last_names = ["Bank", "Common", "Dell", "Glade", "Green", "Hollow", "Knoll", "Meadow"]
 
 pub fn wild_campsite(number: Int) -> Campsite {
+  claim result.puzzle() is not none
+
   var rng = random.new(number)
   loop {
     site = propose(edit rng) else continue
