@@ -32,19 +32,49 @@ pub fn Shape.is_near(self, other: Shape, point: Int, tenths: Size) -> Bool {
 
 // Lengths are in tenths of a pace, rounded up, so one that's past a limit never reads as within it.
 pub fn Shape.length(self, rope: Rope) -> Int {
+  claim is_rounded_up(result, @xs[rope.to] - @xs[rope.from], @ys[rope.to] - @ys[rope.from], @tenth)
+  claim (result > rope.limit) == is_too_long(self, rope)
+
   @tenths_across(@xs[rope.to] - @xs[rope.from], @ys[rope.to] - @ys[rope.from])
 }
 
 pub fn Shape.distance(self, other: Shape, point: Int) -> Int {
+  claim is_rounded_up(result, @xs[point] - other.xs[point], @ys[point] - other.ys[point], @tenth)
+  claim every tenths: Size { (result <= tenths) == is_close(self, other, point, tenths) }
+
   @tenths_across(@xs[point] - other.xs[point], @ys[point] - other.ys[point])
 }
 
 // The rope that has the least to spare.
 pub fn Shape.tightest(self, ropes: [Rope]) -> Rope? {
+  claim (result is none) == ropes.is_empty()
+  claim if result is some(worst) {
+    ropes.has(worst)
+      and every rope in ropes { worst.limit - @length(worst) <= rope.limit - @length(rope) }
+  }
+
+  // So the gauge never shows a rope that holds while another is overstrained.
+  claim if result is some(worst) {
+    is_too_long(self, worst) == any rope in ropes { is_too_long(self, rope) }
+  }
+
   ropes.min_by(rope => rope.limit - @length(rope))
 }
 
+// `tenths` is the least whole number of tenths that reaches so far east and south.
+pub spec fn is_rounded_up(tenths: Int, east: Int, south: Int, tenth: Int) -> Bool {
+  square = east * east + south * south
+  tenths >= 0
+    and square <= (tenths * tenth) * (tenths * tenth)
+    and (tenths == 0 or square > ((tenths - 1) * tenth) * ((tenths - 1) * tenth))
+}
+
 fn Shape.tenths_across(self, east: Int, south: Int) -> Int {
+  claim is_rounded_up(result, east, south, @tenth)
+  claim every limit: Size {
+    (result <= limit) == (east * east + south * south <= (limit * @tenth) * (limit * @tenth))
+  }
+
   var tenths = 0
   while not is_within(east, south, tenths * @tenth) { tenths += 1 }
   tenths

@@ -13,6 +13,10 @@ pub fn hole_name(hole: Hole) -> Text { "column {hole.x + 1}, row {hole.y + 1}" }
 // Writes a count of tenths as a decimal.
 pub fn decimal(tenths: Int) -> Text { "{tenths / 10}.{tenths % 10}" }
 
+test "a figure reads as the number of tenths that it was" {
+  for tenths in 0..=200 { expect decimal(tenths) == (F64(tenths) / 10.0).to_fixed(1) }
+}
+
 // A wind is named for where it blows from.
 pub fn wind_name(wind: Wind) -> Text {
   if wind == Wind {} { return "still" }
