@@ -1,4 +1,10 @@
+import ./campsite { Campsite }
+import ./field { all_holes }
+import ./model
 import ./trail { campsites }
+import ./wild { wild_campsite }
+
+type Strays = [(u8, i8, i8); 4]
 
 // How many suggestions it takes to solve the puzzle. Once there's one, there must always be
 // another.
@@ -12,18 +18,85 @@ fn follow_advice(puzzle: Puzzle, take pitch: Pitch) -> Int {
   panic("the advice went round in circles")
 }
 
-test "from the start, the advice solves each campsite in par" {
-  puzzle = campsites[each(0..campsites.size)].puzzle() else panic("it keeps the rules")
-  expect follow_advice(puzzle, puzzle.start) == puzzle.par()
+// By the slow model, the fewest moves to a solution, if each is to a hole that the camper had that
+// peg in.
+fn fewest_moves(site: Campsite, pegs: [Hole]) -> Int? {
+  choices = site.plan + List.filled_by(pegs.size, peg => Move { peg, to: site.pegs[peg] })
+  var tried = Set<List<Hole>>(), latest: List<List<Hole>> = [pegs.list()], moves = 0
+  while not latest.is_empty() {
+    if latest.any(layout => model.is_solved(site, layout)) { return moves }
+    for layout in latest { tried.add(layout) }
+    var next = List<List<Hole>>()
+    for from in latest {
+      for move in choices {
+        layout = model.moved(from, [move])
+        if tried.has(layout) or next.has(layout) { continue }
+        if model.is_allowed(site, layout) { next.push(layout) }
+      }
+    }
+
+    latest = next
+    moves += 1
+  }
+
+  none
 }
 
-test "after stray moves, any advice leads to a solution" (site: u8, strays: [(u8, i8, i8); 4]) {
-  puzzle = campsites[Int(site) % campsites.size].puzzle() else panic("it keeps the rules")
-  var pitch = copy puzzle.start
+fn expect_best_advice(site: Campsite, pitch: Pitch) {
+  puzzle = site.puzzle() else panic("it keeps the rules")
+  match fewest_moves(site, pitch.pegs) {
+    some(moves) => expect follow_advice(puzzle, pitch) == moves
+    none => expect suggest(puzzle, pitch) is none
+  }
+}
+
+fn strayed(site: Campsite, strays: Strays) -> Pitch {
+  var pitch = site.pitch() else panic("it keeps the rules")
   for (choice, east, south) in strays {
     peg = Int(choice) % pitch.pegs.size
     _ = pitch.make(Move { peg, to: pitch.pegs[peg].shifted(east % 4, south % 4) })
   }
 
-  if suggest(puzzle, pitch) is not none { _ = follow_advice(puzzle, pitch) }
+  pitch
+}
+
+test "from the start, the advice solves each campsite in par" {
+  puzzle = campsites[each(0..campsites.size)].puzzle() else panic("it keeps the rules")
+  expect follow_advice(puzzle, puzzle.start) == puzzle.par()
+}
+
+test "from the start, it solves a wild campsite in par or better" (number: Int) {
+  puzzle = wild_campsite(number).puzzle() else panic("it keeps the rules")
+  expect follow_advice(puzzle, puzzle.start) <= puzzle.par()
+}
+
+test "after any one stray move there's advice, which takes at most one more than par" {
+  set_time_limit(120s)
+  site = each(campsites[each(0..campsites.size)], wild_campsite(each(0..12)))
+  puzzle = site.puzzle() else panic("it keeps the rules")
+  for peg in 0..site.pegs.size {
+    for to in all_holes {
+      pitch = puzzle.start.after([Move { peg, to }]) else continue
+      expect follow_advice(puzzle, pitch) <= puzzle.par() + 1
+    }
+  }
+}
+
+test "after stray moves, the advice is as good as the model's" (number: u8, strays: Strays) {
+  site = campsites[Int(number) % campsites.size]
+  expect_best_advice(site, strayed(site, strays))
+}
+
+test "so is the advice in the wild" (number: Int, strays: Strays) {
+  site = wild_campsite(number)
+  expect_best_advice(site, strayed(site, strays))
+}
+
+// Stray moves seldom get this far.
+test "there's no advice in a tangle that the model can't undo either" {
+  site = campsites[3]
+  tangle = Campsite { ..site, pegs: [Hole(9, 6), Hole(0, 8), Hole(1, 6), Hole(0, 5)] }
+  pitch = tangle.pitch() else panic("the ropes hold")
+  expect fewest_moves(site, pitch.pegs) is none
+  expect_best_advice(site, pitch)
 }
