@@ -50,7 +50,8 @@ pub fn relaxed(site: Campsite, pegs: [Hole]) -> List<Spot> {
 
 pub fn strained(site: Campsite, pegs: [Hole]) -> List<Rope> {
   points = relaxed(site, pegs)
-  ropes_at(site).filter(rope => gap(points[rope.from], points[rope.to]) > F64(rope.limit) / 10.0 + slack)
+  ropes_at(site)
+    .filter(rope => gap(points[rope.from], points[rope.to]) > F64(rope.limit) / 10.0 + slack)
 }
 
 pub fn is_allowed(site: Campsite, pegs: [Hole]) -> Bool {

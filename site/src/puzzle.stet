@@ -20,7 +20,7 @@ pub type Puzzle {
   claim any knot in @marked { not is_close(@start.shape, @goal.shape, knot, pole_reach) }
 
 // `end` is the same canopy as `start`, in the same wind, with its pegs where the plan leaves them.
-spec fn leads_to(start: Pitch, plan: [Move], end: Pitch) -> Bool {
+pub spec fn leads_to(start: Pitch, plan: [Move], end: Pitch) -> Bool {
   end.web == start.web and end.wind == start.wind and end.pegs == layout_after(start.pegs, plan)
 }
 
@@ -68,7 +68,7 @@ pub fn Puzzle.is_solved_by(self, pitch: Pitch) -> Bool {
   @marked.all(knot => @is_over_pole(pitch.shape, knot))
 }
 
-spec fn covers_poles(puzzle: Puzzle, shape: Shape) -> Bool {
+pub spec fn covers_poles(puzzle: Puzzle, shape: Shape) -> Bool {
   every knot in puzzle.marked { is_close(shape, puzzle.goal.shape, knot, pole_reach) }
 }
 
