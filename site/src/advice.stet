@@ -1,4 +1,7 @@
 // Finds a way on from wherever the player has got to.
+import ./advice_proofs {
+  has_one_shape, is_explored, is_route, none_solves, nothing_was_missed, sets_off,
+}
 import ./field { Hole, Move }
 import ./pitch { Pitch, can_follow }
 import ./puzzle { Puzzle, covers_poles, leads_to }
@@ -15,50 +18,76 @@ pub fn suggest(puzzle: Puzzle, pitch: Pitch) -> Move? {
     any route: List<Move> { route.first() == move and solves(puzzle, pitch, route) }
   }
 
+  claim if result is none { has_no_way_on(puzzle, pitch) }
+  claim if pitch == puzzle.start { result is not none }
+
   shortest_route(puzzle, pitch)?.first()
 }
 
-spec fn solves(puzzle: Puzzle, start: Pitch, route: [Move]) -> Bool {
+pub spec fn solves(puzzle: Puzzle, start: Pitch, route: [Move]) -> Bool {
   can_follow(start, route) and any end: Pitch {
     leads_to(start, route, end) and covers_poles(puzzle, end.shape)
   }
 }
 
+// The puzzle is solved already, or can't be by the camper's moves alone.
+pub spec fn has_no_way_on(puzzle: Puzzle, pitch: Pitch) -> Bool {
+  covers_poles(puzzle, pitch.shape) or every route: List<Move> {
+    if (every move in route { is_campers(puzzle, move) }) { not solves(puzzle, pitch, route) }
+  }
+}
+
+// The move is to a hole in which the camper had that peg.
+pub spec fn is_campers(puzzle: Puzzle, move: Move) -> Bool {
+  puzzle.plan.has(move) or puzzle.start.pegs.get(move.peg) == move.to
+}
+
+fn campers_moves(puzzle: Puzzle) -> List<Move> {
+  claim every move: Move { result.has(move) == is_campers(puzzle, move) }
+
+  pegs = puzzle.start.pegs
+  puzzle.plan + List.filled_by(pegs.size, peg => Move { peg, to: pegs[peg] })
+}
+
 fn shortest_route(puzzle: Puzzle, pitch: Pitch) -> List<Move>? {
-  claim if result is some(route) { solves(puzzle, pitch, route) and sets_off(pitch, route) }
+  claim if result is some(route) {
+    route.size > 0 and sets_off(pitch, route) and solves(puzzle, pitch, route)
+  }
 
-  var choices = copy puzzle.plan
-  for peg, to in puzzle.start.pegs { choices.push(Move { peg, to }) }
+  claim if result is none { has_no_way_on(puzzle, pitch) }
 
+  choices = campers_moves(puzzle)
   var seen = Set<List<Hole>>(), queue = Deque<(Pitch, List<Move>)>()
   seen.add(pitch.pegs)
   queue.push_back((pitch, []))
   while queue.pop_front() is some((from, route)) {
-    invariant seen.has(pitch.pegs)
     invariant every entry in queue { is_route(pitch, entry.1, entry.0) }
 
-    for move in choices {
-      invariant seen.has(pitch.pegs)
-      invariant every entry in queue { is_route(pitch, entry.1, entry.0) }
+    // Each layout that's been seen is waiting its turn, or has had it.
+    invariant every layout in seen {
+      (any entry in queue { entry.0.pegs == layout }) or is_explored(pitch, layout, choices, seen)
+    }
+
+    for at, move in choices {
+      invariant seen.has(pitch.pegs) and none_solves(puzzle, pitch, seen)
+      invariant is_explored(pitch, from.pegs, choices[..at], seen)
+      invariant every layout in seen {
+        layout == from.pegs
+          or (any entry in queue { entry.0.pegs == layout })
+          or is_explored(pitch, layout, choices, seen)
+      }
 
       next = from.after([move]) else continue
       if seen.has(next.pegs) { continue }
       longer = route + [move]
       prove is_route(pitch, longer, next)
       if puzzle.is_solved_by(next) { return longer }
+      proof has_one_shape(next)
       seen.add(next.pegs)
       queue.push_back((next, longer))
     }
   }
 
+  proof nothing_was_missed(puzzle, pitch, choices, seen)
   none
-}
-
-spec fn is_route(start: Pitch, route: [Move], end: Pitch) -> Bool {
-  can_follow(start, route) and leads_to(start, route, end) and sets_off(start, route)
-}
-
-// The first move, if there is one, takes its peg to another hole.
-spec fn sets_off(start: Pitch, route: [Move]) -> Bool {
-  if route.first() is some(move) { start.pegs.get(move.peg) != move.to } else { true }
 }
