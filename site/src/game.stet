@@ -30,6 +30,12 @@ pub live hint = if @hint_level == :nothing { none } else { suggest(@puzzle, @rou
 
 pub live is_solved = @puzzle.is_solved_by(@round.pitch)
 
+// The rules compare the round with the puzzle, so these have to be about the same campsite.
+tested claim @puzzle.start.pegs == @campsite.pegs and @puzzle.plan == @campsite.plan
+tested claim @round.pitch.web == @puzzle.start.web and @round.pitch.wind == @campsite.wind
+tested claim if @round.moves == 0 { @round.pitch == @puzzle.start }
+tested claim if @refused is some(move) { @round.pitch.refusal(move) is not none }
+
 fn puzzle_at(site: Campsite) -> Puzzle { site.puzzle() else panic("a campsite breaks the rules") }
 
 pub fn open_requested() {
@@ -48,7 +54,9 @@ pub fn play(move: Move) {
   if @round == before { return }
   clear_remarks()
   @history.record(before)
-  if @is_solved and @stop is :trail(_) { logbook.record(@campsite, @round.moves) }
+  if @stop is :trail(_) and @puzzle.is_solved_by(@round.pitch) {
+    logbook.record(@campsite, @puzzle, @round)
+  }
 }
 
 pub fn undo_move() {

@@ -50,3 +50,29 @@ test "the whole trail can be played in par, and leads into the wild" {
   play_plan(tab, wild_campsite(1))
   expect tab.count(css(".award .earned")) == 3 and text(tab, "#total") == "36 of 36 stars"
 }
+
+test "nothing is saved for a puzzle that's half played, or for one in the wild" {
+  tab = open_tab("/?site=2")
+  drag(tab, (3, 0), (5, 0))
+  tab.reload()
+  expect text(tab, ".score") == "0 moves Par 2"
+  tab.visit("/?wild=1")
+  play_plan(tab, wild_campsite(1))
+  expect text(tab, ".score") == "2 moves Par 2" and tab.stored(:local, "logbook") is none
+  tab.visit("/?site=2")
+  play_plan(tab, campsites[1])
+  expect tab.stored(:local, "logbook") == `{"best":{"Give and Take":2}}`
+}
+
+test "the page opens at the first campsite that's unsolved, or else at the trail's start" {
+  tab = open_tab("/")
+  every_site = campsites.map(site => "\"{site.name}\":5").join(",")
+  (logbook, name, stars) = each(
+    (`{"best":{"First Peg":2,"Short Rope":2}}`, "Give and Take", 5),
+    ("\{\"best\":\{{every_site}}}", "First Peg", 20),
+    ("soup", "First Peg", 0),
+  )
+  tab.store(:local, "logbook", logbook)
+  tab.reload()
+  expect text(tab, "h2") == name and text(tab, "#total") == "{stars} of 36 stars"
+}

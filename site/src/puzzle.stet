@@ -82,5 +82,14 @@ pub proof fn every_puzzle_can_be_solved_in_par(puzzle: Puzzle) {
 
 // Three stars for par, two for up to twice par, and one for finishing at all.
 pub fn stars_for(moves: Int, par: Int) -> Int {
+  claim 1 <= result <= 3 and (result == 3) == (moves <= par)
+  claim if par >= 0 { (result == 1) == (moves > 2 * par) }
+
   if moves <= par { 3 } else if moves <= 2 * par { 2 } else { 1 }
+}
+
+// So a better result never costs the player a star.
+pub proof fn fewer_moves_never_earn_less(fewer: Size, more: Size, par: Size) {
+  require fewer <= more
+  claim stars_for(fewer, par) >= stars_for(more, par)
 }

@@ -5,8 +5,17 @@ import ./wild { wild_campsite }
 
 pub type Stop = trail(number: Int) | wild(number: Int)
 
+spec fn exists(stop: Stop) -> Bool {
+  match stop {
+    :trail(number) => 1 <= number <= campsites.size
+    :wild(number) => number >= 0
+  }
+}
+
 // Reads the values of `?site=` and `?wild=`.
 pub fn Stop.parse(site: Str?, wild: Str?) -> Stop? {
+  claim if result is some(stop) { exists(stop) }
+
   if wild?.to_int() is some(number) and number >= 0 { return :wild(number) }
   number = try site?.to_int()
   if 1 <= number <= campsites.size { :trail(number) } else { none }
@@ -41,11 +50,18 @@ pub fn Stop.campsite(self) -> Campsite {
 
 // The trail's end leads into the wild.
 pub fn Stop.next(self) -> Stop {
+  claim if exists(self) { exists(result) and result != self }
+
   match self {
     :trail(number) if number < campsites.size => :trail(number + 1)
     :trail(_) => :wild(1)
     :wild(number) => :wild(number.checked_add(1) else 1)
   }
+}
+
+pub proof fn numbers_read_back(number: Int) {
+  claim if exists(:trail(number)) { Stop.parse("{number}", none) == some(:trail(number)) }
+  claim if exists(:wild(number)) { Stop.parse(none, "{number}") == some(:wild(number)) }
 }
 
 expect Stop.parse("12", none)?.next() == some(:wild(1))
