@@ -78,3 +78,21 @@ test "a hint says so when the pegs are too far astray" {
   tab.click("Hint")
   expect tab.count(css("#hinted-peg")) == 1
 }
+
+test "a hint is for where the pegs are now, and there's none once the puzzle is solved" {
+  tab = open_tab("/?site=3")
+  drag(tab, (9, 8), (8, 6))
+  for _ in 0..2 { tab.click("Hint") }
+  expect text(tab, "#status") == "The camper would move peg A to column 2, row 1."
+  drag(tab, (4, 1), (1, 0))
+  expect tab.is_disabled("Hint")
+}
+
+test "a hint or a refusal doesn't outlast a restart, or a change of campsite" {
+  tab = open_tab("/")
+  drag(tab, (1, 1), (2, 1))
+  if each(true, false) { tab.click("Hint") } else { drag(tab, (2, 1), (5, 1)) }
+  expect not text(tab, "#status").starts_with("Drag a peg")
+  tab.click(each("Restart", css("nav a", text: "2")))
+  expect text(tab, "#status").starts_with("Drag a peg") and tab.count(css(".hint")) == 0
+}

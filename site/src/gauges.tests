@@ -39,3 +39,12 @@ test "ropes near their limit turn orange, and the gauge turns red only past it" 
   carry(tab, (4, 1), (0, 0))
   expect text(tab, ".past") == "3.3 of 2.9 paces"
 }
+
+test "a rope that reads as at its limit holds, and isn't shown as past it" with test_tabs {
+  // The middle knot would be at (3.25, 4), so C's rope would span half of (5.75, 3), which is 3.24.
+  tab = open_tab("/")
+  carry(tab, (5, 1), (2, 1))
+  expect text(tab, "#tightest dd") == "3.3 of 3.3 paces" and text(tab, ".past") == ""
+  tab.pointer_up()
+  expect text(tab, "#moves") == "1"
+}

@@ -125,3 +125,33 @@ test "a finger can tap a peg and then its hole" {
 
   expect is_peg_in(tab, "B", (7, 1))
 }
+
+test "each marked knot shows its own share" {
+  // The sun knot hangs from A, and the moon knot from C.
+  tab = open_tab("/?site=3")
+  click_hole(tab, (9, 8))
+  expect text(tab, ".share") == "13% | 63%"
+}
+
+test "a peg that's been clicked follows the pointer, but not onto another peg" {
+  tab = open_tab("/")
+  click_hole(tab, (5, 1))
+  point_at(tab, (7, 1))
+  expect text(tab, "#status").starts_with("Peg B is over column 8, row 2.")
+  point_at(tab, (1, 1))
+  expect text(tab, "#status").starts_with("Put peg B in any lit hole.")
+}
+
+test "no move is spent by a key that repeats, a browser's shortcut or the right button" {
+  tab = open_tab("/")
+  tab.right_click(css("#peg-1"))
+  expect text(tab, ".peg[aria-pressed=true]") == ""
+  tab.focus(css("#peg-1"))
+  tab.key_down("enter")
+  press_keys(tab, "right ctrl+right")
+  tab.key_repeat("enter")
+  tab.key_up("enter")
+  expect text(tab, "#moves") == "0"
+  tab.press("enter")
+  expect text(tab, "#moves") == "1" and is_peg_in(tab, "B", (6, 1))
+}

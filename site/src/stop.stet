@@ -65,4 +65,5 @@ pub proof fn numbers_read_back(number: Int) {
 }
 
 expect Stop.parse("12", none)?.next() == some(:wild(1))
+expect [7, Int.max_value()].map(number => Stop.wild(number).next().number()) == [8, 1]
 expect Stop.parse(each("0", "13", "x", ""), "-1") is none

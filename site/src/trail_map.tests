@@ -1,4 +1,4 @@
-import test_tabs { css, open_tab, wait }
+import test_tabs { css, open_blank_tab, open_tab, wait }
 import ./player { click_hole, drag, is_peg_in, resting_place, text }
 
 with test_tabs
@@ -37,4 +37,21 @@ test "tonight's campsite changes with the date" {
   wait(24h)
   tab.click("Tonight's site")
   expect tab.address() == "/?wild=20270302"
+}
+
+test "tonight's campsite goes by the player's own date" {
+  // It's 09:00 on March 1 in UTC, and 23:00 the day before in Hawaii.
+  tab = open_blank_tab()
+  tab.set_time_zone("Pacific/Honolulu")
+  tab.visit("/")
+  tab.click("Tonight's site")
+  expect tab.address() == "/?wild=20270228"
+}
+
+test "a second random campsite isn't the first again" {
+  tab = open_tab("/")
+  tab.click("Random site")
+  first = tab.address()
+  tab.click("Random site")
+  expect tab.address() != first
 }

@@ -1,0 +1,16 @@
+import ./trail { campsites }
+
+test "a refusal names the rope that's furthest past its limit, by its two ends" {
+  // Points 0 to 3 are pegs, 4 is the sun knot, and 6 the moon knot.
+  puzzle = campsites[2].puzzle() else panic("it keeps the rules")
+  shape = Shape { xs: [0, 0, 0, 0, 30, 51, 42, 0, 84], ys: List.filled(9, 0), tenth: 1 }
+  (sun_guy, moon_guy, plain_line) = (
+    Rope { from: 0, to: 4, limit: 29 },
+    Rope { from: 2, to: 6, limit: 29 },
+    Rope { from: 5, to: 8, limit: 29 },
+  )
+  expect explain(:overstrained([sun_guy, moon_guy, plain_line]), puzzle, shape)
+    == "The rope from peg C to the moon knot would stretch to 4.2 paces, and its limit is 2.9. 2 other ropes would be overstrained too."
+  expect explain(:overstrained([plain_line]), puzzle, shape)
+    == "A rope between two plain knots would stretch to 3.3 paces, and its limit is 2.9."
+}
