@@ -3,6 +3,7 @@
 // Trying every series of moves would take too long. So this first lists every layout that solves
 // the puzzle, and then tries only the moves that leave one of those within reach.
 import ./field { Hole, Move, all_holes, columns, rows }
+import ./hammock { hammock }
 import ./pitch { Pitch }
 import ./puzzle { Puzzle, pole_reach }
 import ./trail { campsites }
@@ -71,4 +72,30 @@ test "par is the fewest moves that can solve each campsite" {
   layouts = solving_layouts(puzzle)
   expect can_reach(puzzle.start, layouts, puzzle.par())
   expect not can_reach(puzzle.start, layouts, puzzle.par() - 1)
+}
+
+// If the search overlooked a layout or a move, a par that could be beaten would pass.
+test "the search lists every layout that solves a small puzzle, and finds a short cut" {
+  detour: List<Move> = [Move { peg: 0, to: Hole(2, 5) }, Move { peg: 1, to: Hole(6, 5) }]
+  puzzle = Puzzle.set(hammock(), detour, [2]) else panic("the plan is allowed")
+  layouts = solving_layouts(puzzle)
+  for west in all_holes {
+    for east in all_holes {
+      pitch = Pitch.raise(puzzle.start.web, puzzle.start.wind, [west, east])
+      expect layouts.has([west, east]) == (pitch is some(raised) and puzzle.is_solved_by(raised))
+    }
+  }
+
+  expect can_reach(puzzle.start, layouts, 1) and not can_reach(puzzle.start, layouts, 0)
+}
+
+test "it lists every solving layout that's one move from a campsite's goal" {
+  puzzle = campsites[each(0..campsites.size)].puzzle() else panic("it keeps the rules")
+  layouts = solving_layouts(puzzle)
+  for peg in 0..puzzle.goal.pegs.size {
+    for to in all_holes {
+      pitch = puzzle.goal.after([Move { peg, to }]) else continue
+      expect layouts.has(pitch.pegs) == puzzle.is_solved_by(pitch)
+    }
+  }
 }
