@@ -110,11 +110,7 @@ fn balances(ties: [List<Size>], peg_count: Size, places: [Int], push: Int) -> Bo
   if places.size != ties.size { return false }
   for knot in peg_count..ties.size {
     var total = 0
-    for at, other in ties[knot] {
-      invariant total == ties[knot][..at].sum(point => place(places, point))
-
-      total += places[other]
-    }
+    for other in ties[knot] { total += places[other] }
 
     if (places[knot] - push) * ties[knot].size != total { return false }
   }
