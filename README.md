@@ -25,23 +25,40 @@ The rules use exact fractions, so rounding never decides one. These are proved f
 
 | Rule | Where, in site/src |
 |-|-|
-| Each knot is at the average of what it's tied to, plus the wind. | `Pitch` in pitch.stet, `Web.settle` in web.stet |
-| Pegs are in distinct whole-number holes, and no rope is past its limit. | `Pitch` |
+| Each knot is at the average of what it's tied to, plus the wind. | `Pitch` in pitch.stet, `Web.settle` in web.stet, `tied_to` in balance.stet |
+| Pegs are in distinct whole-number holes, and no rope is past its limit. Every layout like that is accepted. | `Pitch`, `Pitch.raise` |
 | The same pegs and wind give the same shape, whatever the order of moves. | `move_order_never_matters` in pitch.stet |
-| A move is refused just when its hole is taken or it would overstrain a rope. A refusal for strain lists exactly the ropes at fault. | `Pitch.refusal` |
-| A refused move changes nothing. An allowed one moves just that peg, and counts as one move if the peg changed holes. | `Pitch.make`, `Round.play` in round.stet |
-| Every puzzle's poles come from the layout that its plan of allowed moves reaches, and no puzzle starts solved. | `Puzzle` in puzzle.stet |
+| A move is refused just when its hole is taken or it would overstrain a rope. A refusal names the peg that's in the hole, or lists exactly the ropes at fault. | `Pitch.refusal` |
+| A refused move changes nothing. An allowed one moves just that peg, keeps the ropes and wind, and counts as one move if the peg changed holes. | `Pitch.make`, `Round.play` in round.stet |
+| A peg that has just been moved may always go back. | `any_move_can_be_taken_back` in pitch.stet |
+| A puzzle has the ropes, limits, wind, pegs, plan and marks that its campsite lists. Once its web is tied, it's refused only if one of those breaks a rule. | campsite.stet, `Pattern.tie` in patterns.stet, `Puzzle.set` in puzzle.stet |
+| Every puzzle's poles come from the layout that its plan reaches, and each move on the way is allowed. No puzzle starts solved. | `Puzzle`, `Pitch.after` |
+| A puzzle is solved just when each marked knot is within a fifth of a pace of its pole. | `Puzzle.is_solved_by`, `Puzzle.is_over_pole` |
+| Lengths and distances are rounded up to a tenth, and are past a limit just when the rule says so. If any rope is overstrained, so is the one that's picked as tightest. | shape.stet |
+| A hint is an allowed move that begins a solution. There's always one at the start, and wherever an unsolved puzzle can be finished using only holes that the camper had each peg in. | `suggest` in advice.stet |
+| Stars go by par as above, and fewer moves never earn fewer. | `stars_for` in puzzle.stet |
+| A result is recorded only for a round that's won. Adding it to the logbook keeps the better result, and leaves other campsites' alone. | `record` and `Logbook.note` in logbook.stet |
+| A number that's accepted from an address, and the next site after it, always name a campsite that exists. | stop.stet |
 
-The proofs have two limits. The elimination that solves a web's equations isn't proved, so its answer is checked each time that a web is tied. And they say nothing of a call that panics, as one would if a huge web overflowed.
+The proofs stop here:
+
+- They say nothing of a call that panics or never ends, as one would panic if a huge web overflowed.
+- The elimination that solves a web's equations isn't proved. Its answer is checked each time that a web is tied, and it's proved that a well-tied web is refused only if that answer is wrong or missing.
+- A wild campsite keeps the rules because each one is checked as it's made, and thrown away if it doesn't.
+- They end at the values that the page is given, and don't cover what it draws or which move a gesture makes. The one about recording a result covers every handler, and rests on Stet's experimental model of a page.
 
 ## What's only tested
 
-- Every campsite on the trail makes a puzzle, and is small enough not to overflow. Its shapes and refusals match a slow model.
+- The elimination gets the right answer, for every web of five points with single ropes, for random larger ones, and for every campsite.
+- Every campsite on the trail makes a puzzle, and is small enough not to overflow.
+- Shapes, refusals, poles and wins match a slow model that reads each campsite as it's written (model.tests), on the trail and in the wild.
 - Each campsite on the trail can be played in par, and in no fewer moves, by an exhaustive search in par.tests.
-- A number always makes a wild campsite, and the same one. Hints lead to a solution, or say that they've found none.
-- All that the page shows and does: the drawing, the marking of ropes, the gauges, dragging, touch, keys, undo, stars and saving. The wobble after a move is only for show, and is tested to end on the exact shape.
+- The search for a wild campsite ends. What each address opens never changes: stop.tests pins the trail and a thousand wild numbers. Wild campsites borrow from the trail, so changing it, or even adding to it, would change them.
+- Hints take the shortest way through the camper's holes, so following them does finish the puzzle.
+- The round, the puzzle and the campsite that the page holds belong together, which game.stet checks after each event of every page test.
+- All that the page shows and does: the drawing, the marking of ropes, the gauges, dragging, touch, keys, undo, stars and saving. game.tests compares the ropes, knots, poles, lit holes and gauges with the model through random play. The wobble after a move is only for show, and is tested to end on the exact shape.
 
-No test listens to the sounds.
+No test listens to the sounds, or checks that Mute silences them.
 
     stet prove --thorough
     stet test --thorough --scripts
@@ -51,7 +68,7 @@ No test listens to the sounds.
 | Part | Files in site/src |
 |-|-|
 | Rules | field, balance, balance_proofs, equations, web, shape, pitch, puzzle, round |
-| Campsites | patterns, campsite, trail, wild, stop, advice |
+| Campsites | patterns, campsite, trail, wild, stop, advice, advice_proofs |
 | Geometry and wording | point, cloth, springs, marks, words |
 | State | game, hand, commands, logbook, sound |
 | The board | board, meadow, weather, picnic, canopy, rigging, pegs, guides |

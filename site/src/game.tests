@@ -1,4 +1,4 @@
-// Plays the page at random, and after each step compares all that it shows with the slow model.
+// Plays the page at random, and after each step compares the board and gauges with the slow model.
 import random { Rng }
 import test_tabs { BrowserTab, css, open_tab }
 import ./field { Hole, all_holes }
