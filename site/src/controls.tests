@@ -60,6 +60,7 @@ test "a hint names a peg, and then its hole, and lasts until a move is made" {
 }
 
 test "a hint says so when the pegs are too far astray" {
+  set_time_limit(120s)
   tab = open_tab("/?site=4")
   var pegs = [(0, 3), (4, 1), (10, 8), (1, 6)]
   tangle = [

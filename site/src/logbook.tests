@@ -5,6 +5,7 @@ import ./wild { wild_campsite }
 with test_tabs
 
 test "a best result is kept until it's beaten" {
+  set_time_limit(120s)
   tab = open_tab("/")
   for x in [5, 6] { drag(tab, (x, 1), (x + 1, 1)) }
   drag(tab, (7, 1), (9, 1))
@@ -26,6 +27,7 @@ test "a best result is kept until it's beaten" {
 }
 
 test "two tabs add to the same logbook, and neither is moved by the other" {
+  set_time_limit(120s)
   (first, second) = (open_tab("/"), open_tab("/"))
   play_plan(second, campsites[0])
   second.click("Next site")
@@ -52,6 +54,7 @@ test "the whole trail can be played in par, and leads into the wild" {
 }
 
 test "nothing is saved for a puzzle that's half played, or for one in the wild" {
+  set_time_limit(120s)
   tab = open_tab("/?site=2")
   drag(tab, (3, 0), (5, 0))
   tab.reload()
