@@ -155,3 +155,32 @@ test "no move is spent by a key that repeats, a browser's shortcut or the right 
   tab.press("enter")
   expect text(tab, "#moves") == "1" and is_peg_in(tab, "B", (6, 1))
 }
+
+test "a twitch of the mouse doesn't take a peg from the arrow keys" {
+  tab = open_tab("/")
+  point_at(tab, (4, 4))
+  tab.focus(css("#peg-1"))
+  press_keys(tab, "right right")
+  tab.point_at(css("#board"), 301.0, 300.0)
+  tab.press("enter")
+  expect is_peg_in(tab, "B", (7, 1))
+}
+
+test "a finger that's resting on the grass doesn't carry off a peg that another has tapped" {
+  tab = open_tab("/")
+  tab.finger_down(css("#board"), 300.0, 300.0, finger: 2)
+  tab.finger_down(css("#board"), 360.0, 120.0)
+  tab.finger_up()
+  tab.finger_move(css("#board"), 320.0, 300.0, finger: 2)
+  expect text(tab, "#status").starts_with("Put peg B in any lit hole.")
+}
+
+// A tablet cancels just the touch that it takes for a palm.
+test "a drag goes on when some other touch is canceled" {
+  tab = open_tab("/")
+  tab.finger_down(css("#board"), 360.0, 120.0)
+  tab.finger_move(css("#board"), 480.0, 120.0)
+  tab.fire_event(css("#board"), "pointercancel")
+  tab.finger_up()
+  expect is_peg_in(tab, "B", (7, 1))
+}
