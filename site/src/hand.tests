@@ -1,5 +1,5 @@
 // These are played at the first campsite, whose pegs start at (1, 1), (5, 1), (9, 7) and (1, 7).
-import test_tabs { css, open_tab }
+import test_tabs { BrowserTab, css, open_tab }
 import ./player { carry, click_hole, drag, is_peg_in, point_at, press_keys, resting_place, text }
 
 with test_tabs
@@ -183,4 +183,60 @@ test "a drag goes on when some other touch is canceled" {
   tab.fire_event(css("#board"), "pointercancel")
   tab.finger_up()
   expect is_peg_in(tab, "B", (7, 1))
+}
+
+type Way = keys | click_then_keys | click | tap | mouse_drag | finger_drag
+
+// Takes up peg B and brings it over (7, 1), or for a tap just lifts it.
+fn take_up(tab: BrowserTab, way: Way) {
+  match way {
+    :keys => tab.focus(css("#peg-1"))
+    :click_then_keys | :click => click_hole(tab, (5, 1))
+    :mouse_drag => carry(tab, (5, 1), (7, 1))
+    :tap | :finger_drag => tab.finger_down(css("#board"), 360.0, 120.0)
+  }
+
+  match way {
+    :keys | :click_then_keys => press_keys(tab, "right right")
+    :click => point_at(tab, (7, 1))
+    :tap => tab.finger_up()
+    :finger_drag => tab.finger_move(css("#board"), 480.0, 120.0)
+    :mouse_drag => {}
+  }
+}
+
+fn finish(tab: BrowserTab, way: Way) {
+  match way {
+    :keys | :click_then_keys => tab.press("enter")
+    :click | :tap => click_hole(tab, (7, 1))
+    :mouse_drag => tab.pointer_up()
+    :finger_drag => tab.finger_up()
+  }
+}
+
+test "however a peg is carried, no other pointer disturbs it without a fresh press" {
+  set_time_limit(120s)
+  way = Way.all[each(0..Way.all.size)]
+  tab = open_tab("/")
+  tab.set_reduced_motion(true)
+  tab.finger_down(css("#board"), 300.0, 300.0, finger: 2)
+  take_up(tab, way)
+  before = tab.screen()
+  expect text(tab, ".peg[aria-pressed=true]") == "B"
+
+  // They pass over a free hole, another peg, this peg's own hole and the verge, and then leave.
+  is_mouse_idle = way is not :click | :mouse_drag
+  for (x, y) in [(240.0, 360.0), (120.0, 120.0), (360.0, 120.0), (10.0, 300.0)] {
+    tab.finger_move(css("#board"), x, y, finger: 2)
+    if is_mouse_idle { tab.point_at(css("#board"), x, y) }
+    expect tab.screen() == before
+  }
+
+  tab.fire_event(css("#board"), "pointercancel")
+  tab.finger_up(finger: 2)
+  if is_mouse_idle { tab.hover(css("h1")) }
+  expect tab.screen() == before
+
+  finish(tab, way)
+  expect is_peg_in(tab, "B", (7, 1)) and text(tab, "#moves") == "1"
 }
