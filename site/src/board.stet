@@ -45,7 +45,7 @@ pub view Board() {
     on.pointermove={hand.pointer_move(event.id, hole_under(event))}
     on.pointerleave={hand.pointer_move(event.id, none)}
     on.pointerup={hand.pointer_up(event.id)}
-    on.pointercancel={hand.put_back()}
+    on.pointercancel={hand.pointer_cancel(event.id)}
     // Otherwise a press on the grass would take the focus from the peg that's held.
     on.mousedown={event.prevent_default()}
   >

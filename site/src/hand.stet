@@ -3,13 +3,16 @@ import ./field { Hole, Move }
 import ./game
 import ./sound
 
-// `is_pickup` is true while a press has done no more than lift a peg. The peg then stays in the
-// hand when the press ends, so that a second click can place it.
-data Press { pointer: Int, is_pickup: Bool }
+// A press is `lifting` while it has done no more than lift a peg. If it ends then, the peg stays in
+// the hand, `hovering`, so that a second click can place it.
+type Stage = lifting | dragging | hovering
+data Carrier { pointer: Int, stage: Stage }
 
 // The peg that's held, and the hole that it's over.
 pub var held: Move? = none
-var press: Press? = none
+
+// The one pointer that the peg follows, or none while the keys have it.
+var carrier: Carrier? = none
 
 // The shape on show, which is the one that putting the peg down would give.
 pub live shape = match @held {
@@ -27,13 +30,13 @@ pub fn pick_up(peg: Size) {
   if game.is_solved { return }
   game.forget_refusal()
   @held = Move { peg, to: game.round.pitch.pegs[peg] }
-  @press = none
+  @carrier = none
   Window.focus("peg-{peg}")
 }
 
 pub fn put_back() {
   @held = none
-  @press = none
+  @carrier = none
 }
 
 pub fn put_down() {
@@ -55,6 +58,7 @@ fn sound_outcome() {
 }
 
 pub fn nudge(east: Int, south: Int) {
+  if @carrier?.stage == some(:hovering) { @carrier = none }
   if @held is some(move) { aim(move.to.shifted(east, south)) }
 }
 
@@ -66,31 +70,42 @@ fn aim(hole: Hole?) {
 
 fn peg_in(hole: Hole?) -> Size? { game.round.pitch.pegs.find(try hole) }
 
+// Gives none for any pointer but the one that's carrying the peg.
+fn stage_of(pointer: Int) -> Stage? {
+  if @carrier is some(carrier) and carrier.pointer == pointer { carrier.stage } else { none }
+}
+
+// A fresh press takes the peg over, unless another pointer is still pressing it.
 pub fn pointer_down(pointer: Int, hole: Hole?) {
-  if @press is some(first) and first.pointer != pointer { return }
+  if @carrier is some(first) and first.pointer != pointer and first.stage != :hovering { return }
   if peg_in(hole) is some(peg) and not is_holding(peg) {
     pick_up(peg)
-    @press = Press { pointer, is_pickup: true }
+    @carrier = Carrier { pointer, stage: :lifting }
   } else if @held is not none {
     aim(hole)
-    @press = Press { pointer, is_pickup: false }
+    @carrier = Carrier { pointer, stage: :dragging }
   }
 }
 
 pub fn pointer_move(pointer: Int, hole: Hole?) {
-  match @press {
+  stage = stage_of(pointer) else return
+  if stage == :hovering {
     // A click on another peg would pick that one up, so hovering there doesn't aim at its hole.
-    none => aim(if peg_in(hole) is none { hole } else { none })
-    some(press) if press.pointer == pointer and hole != @held?.to => {
-      aim(hole)
-      @press = Press { pointer, is_pickup: false }
-    }
-    else => {}
+    aim(if peg_in(hole) is none { hole } else { none })
+  } else if hole != @held?.to {
+    aim(hole)
+    @carrier = Carrier { pointer, stage: :dragging }
   }
 }
 
 pub fn pointer_up(pointer: Int) {
-  if @press is some(press) and press.pointer == pointer {
-    if press.is_pickup { @press = none } else { put_down() }
+  match stage_of(pointer) {
+    some(:lifting) => @carrier = Carrier { pointer, stage: :hovering }
+    some(:dragging) => put_down()
+    else => {}
   }
+}
+
+pub fn pointer_cancel(pointer: Int) {
+  if stage_of(pointer) is not none { put_back() }
 }

@@ -175,8 +175,9 @@ test "a finger that's resting on the grass doesn't carry off a peg that another 
   expect text(tab, "#status").starts_with("Put peg B in any lit hole.")
 }
 
-// A tablet cancels just the touch that it takes for a palm.
-test "a drag goes on when some other touch is canceled" {
+// A tablet cancels just the touch that it takes for a palm. A test can't cancel one finger alone,
+// but an event that it fires comes from the mouse.
+test "a drag goes on when some other pointer is canceled" {
   tab = open_tab("/")
   tab.finger_down(css("#board"), 360.0, 120.0)
   tab.finger_move(css("#board"), 480.0, 120.0)
@@ -232,9 +233,12 @@ test "however a peg is carried, no other pointer disturbs it without a fresh pre
     expect tab.screen() == before
   }
 
-  tab.fire_event(css("#board"), "pointercancel")
   tab.finger_up(finger: 2)
-  if is_mouse_idle { tab.hover(css("h1")) }
+  if is_mouse_idle {
+    tab.fire_event(css("#board"), "pointercancel")
+    tab.hover(css("h1"))
+  }
+
   expect tab.screen() == before
 
   finish(tab, way)
