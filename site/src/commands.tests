@@ -35,3 +35,15 @@ test "the game hears no keys while the help is open" {
   press_keys(tab, "r escape")
   expect not tab.is_visible(role(:dialog)) and text(tab, "#moves") == "1"
 }
+
+test "Mute stays on, and a hint keeps its hole secret, though the key is held a little long" {
+  tab = open_tab("/?site=3")
+  for key in ["m", "h"] {
+    tab.key_down(key)
+    tab.key_repeat(key)
+    tab.key_up(key)
+  }
+
+  expect tab.attribute("Mute", "aria-pressed") == "true"
+  expect text(tab, "#status") == "The camper would move peg C next. Ask again to see where."
+}
