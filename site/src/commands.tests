@@ -1,4 +1,4 @@
-import test_tabs { css, open_tab, role }
+import test_tabs { BrowserTab, css, open_tab, role }
 import ./player { carry, drag, is_peg_in, press_keys, text }
 
 with test_tabs
@@ -46,4 +46,38 @@ test "Mute stays on, and a hint keeps its hole secret, though the key is held a 
 
   expect tab.attribute("Mute", "aria-pressed") == "true"
   expect text(tab, "#status") == "The camper would move peg C next. Ask again to see where."
+}
+
+// The last key of a chord is the one that repeats.
+fn hold_down(tab: BrowserTab, chord: Str) {
+  keys = chord.split('+').list()
+  for key in keys { tab.key_down(key) }
+  tab.key_repeat(keys[keys.size - 1])
+  for key in keys.reversed() { tab.key_up(key) }
+}
+
+// Keys that give a shortcut something to do, starting from peg B at the first campsite.
+table lead_up(chosen: Action) -> Str {
+  :undo      => "right enter right enter"
+  :redo      => "right enter right enter ctrl+z ctrl+z"
+  :restart   => "right enter"
+  :next_site => "right right right right enter"
+  else       => "enter"
+}
+
+test "holding any shortcut does what one press does, but Undo and Redo take a step each repeat" {
+  set_time_limit(120s)
+  command = all[each(0..all.size)]
+  chord = command.keys.replace("mod", "ctrl")
+  (held, pressed) = (open_tab("/"), open_tab("/", browser: "other"))
+  for tab in [held, pressed] {
+    tab.set_reduced_motion(true)
+    tab.focus(css("#peg-1"))
+    press_keys(tab, lead_up(command.id))
+  }
+
+  before = pressed.screen()
+  hold_down(held, chord)
+  press_keys(pressed, if command.id is :undo | :redo { "{chord} {chord}" } else { chord })
+  expect held.screen() == pressed.screen() and pressed.screen() != before
 }
