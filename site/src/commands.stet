@@ -49,7 +49,10 @@ pub fn perform(chosen: Action) {
 
 pub fn press(event: KeyEvent) {
   available = all.filter(command => is_available(command.id))
-  if @listener.press(event, available) is some(chosen) { perform(chosen) }
+  chosen = @listener.press(event, available) else return
+
+  // Holding a key runs through the moves, but mustn't flip Mute back or give more of a hint away.
+  if not event.repeat or chosen is :undo | :redo { perform(chosen) }
 }
 
 pub fn close_help() { @shows_help = false }
