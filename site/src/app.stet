@@ -7,9 +7,14 @@ import ./game
 import ./gauges { Gauges }
 import ./hand
 import ./help { Help }
-import ./sound
+import ./sound { BrowserSpeaker, Speaker }
 import ./status { Status }
 import ./trail_map { TrailMap }
+
+with Speaker = BrowserSpeaker {}
+
+// No handler, even one that's added later, starts a note while Mute is on.
+claim before Speaker.play(_, _, _) { not sound.is_muted }
 
 task follow_address {
   restart on game.requested

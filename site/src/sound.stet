@@ -29,17 +29,29 @@ pub fn chime() {
 }
 
 fn pluck(frequency: F64, delay: F64, seconds: F64) {
-  if @is_muted { return }
-  if @audio is none and window.supports("AudioContext") { @audio = AudioContext() }
-  context = @audio else return
+  if not @is_muted { Speaker.play(frequency, delay, seconds) }
+}
 
-  start = context.current_time + delay
-  tone = OscillatorNode(context, frequency: frequency, type: :triangle)
-  volume = GainNode(context)
-  volume.gain.set_value_at_time(0.12, start)
-  volume.gain.exponential_ramp_to_value_at_time(0.001, start + seconds)
-  tone.connect(volume)
-  volume.connect(context.destination)
-  tone.start(start)
-  tone.stop(start + seconds)
+// A test can't hear the browser, so it puts its own speaker in this one's place.
+pub port Speaker {
+  play(frequency: F64, delay: F64, seconds: F64)
+}
+
+pub data BrowserSpeaker {}
+
+pub BrowserSpeaker is Speaker {
+  fn play(self, frequency: F64, delay: F64, seconds: F64) {
+    if sound.audio is none and window.supports("AudioContext") { sound.audio = AudioContext() }
+    context = sound.audio else return
+
+    start = context.current_time + delay
+    tone = OscillatorNode(context, frequency: frequency, type: :triangle)
+    volume = GainNode(context)
+    volume.gain.set_value_at_time(0.12, start)
+    volume.gain.exponential_ramp_to_value_at_time(0.001, start + seconds)
+    tone.connect(volume)
+    volume.connect(context.destination)
+    tone.start(start)
+    tone.stop(start + seconds)
+  }
 }

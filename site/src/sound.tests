@@ -1,0 +1,41 @@
+import test_tabs { BrowserTab, css, open_tab }
+import ./player { press_keys, text }
+
+type QuietSpeaker {}
+
+QuietSpeaker is Speaker {
+  fn play(self, _frequency: F64, _delay: F64, _seconds: F64) {}
+}
+
+with test_tabs, Speaker = QuietSpeaker {}
+
+// Counts the notes for a move, a refusal and a win at the first campsite.
+fn notes_heard(tab: BrowserTab) -> List<Int> {
+  var counts = List<Int>()
+  for (peg, keys) in [
+    (1, "right"),
+    (0, "right right right right right"),
+    (1, "right right right"),
+  ] {
+    before = Speaker.play.calls.size
+    tab.focus(css("#peg-{peg}"))
+    press_keys(tab, "{keys} enter")
+    counts.push(Speaker.play.calls.size - before)
+  }
+
+  expect text(tab, "#status") == "Supper is served! That took 2 moves, and par is 1."
+  counts
+}
+
+test "a move twangs, a refusal creaks and a win chimes" {
+  expect notes_heard(open_tab("/")) == [2, 4, 5]
+}
+
+test "Mute silences them all, even from another tab, until it's turned off" {
+  tab = open_tab("/")
+  (if each(true, false) { tab } else { open_tab("/") }).click("Mute")
+  expect notes_heard(tab) == [0, 0, 0]
+  tab.click("Restart")
+  tab.click("Mute")
+  expect notes_heard(tab) == [2, 4, 5]
+}
