@@ -1,11 +1,11 @@
 // Addresses are sent to friends, so what each one opens must never change. Both sides of a test
 // that makes a campsite twice come from one build, so these answers are written down.
 //
-// If one fails, don't copy in the new answer. Wild campsites borrow from the trail, so even adding
-// a campsite to the trail would change them, and the generator would have to keep to the old ones.
+// If one fails, don't copy in the new answer. Undo the change to the generator, kit or pattern.
 import codec
 import sha256
 import test_tabs { open_tab }
+import ./kits { kits }
 import ./player { is_peg_in, play_plan, text }
 import ./words { letter }
 
@@ -47,13 +47,13 @@ test "a wild campsite is the one that its number has always given" {
     """
 }
 
-test "so are a thousand more, which between them borrow from every campsite that they can" {
+test "so are a thousand more, which between them use every kit" {
   set_time_limit(120s)
   stops = List.filled_by(1000, number => Stop.wild(number))
   expect fingerprint(stops) == "973f64318cda7f4c"
 
   webs = stops.map(stop => stop.campsite().pitch()?.web)
-  expect campsites[1..].all(site => webs.has(site.pitch()?.web))
+  expect kits.all(kit => webs.has(kit.web()))
 }
 
 // A best result is saved under its campsite's name, so that would be lost by a new name, and made

@@ -1,23 +1,30 @@
 import ./field { columns, rows }
+import ./kits { kits }
 import ./marks { Mark }
+import ./web { Web }
+
+// Every web on the trail or in the wild, with the strongest wind that it can meet.
+fn each_web() -> (Web, Int) {
+  if each(true, false) { return (kits[each(0..kits.size)].web(), 2) }
+  site = campsites[each(0..campsites.size)]
+  web = (site.pitch() else panic("it keeps the rules")).web
+  (web, max(2, max(site.wind.x.abs(), site.wind.y.abs())))
+}
 
 test "every campsite makes a puzzle" {
   expect campsites[each(0..campsites.size)].puzzle() is not none
 }
 
-test "no move on the trail is too large for the arithmetic" {
-  pitch = campsites[each(0..campsites.size)].pitch() else panic("it keeps the rules")
+test "no move is too large for the arithmetic" {
+  (web, _) = each_web()
 
   // Nothing is ever 100 paces from anything else, and distances get squared.
-  far = 1000 * pitch.shape.tenth
+  far = 1000 * web.scale
   expect far.checked_mul(2 * far) is not none
 }
 
-// A wild campsite has one of these webs, and its own wind.
 test "no layout or wind puts a knot so far away" {
-  site = campsites[each(0..campsites.size)]
-  web = (site.pitch() else panic("it keeps the rules")).web
-  gale = max(2, max(site.wind.x.abs(), site.wind.y.abs()))
+  (web, gale) = each_web()
 
   // A knot's place is linear in the pegs', so it's furthest out when each is at an edge.
   for sides in 0..1 << web.peg_count {
@@ -32,4 +39,5 @@ test "no layout or wind puts a knot so far away" {
 test "each campsite has a name of its own to save its result under, and an emblem for each mark" {
   expect Set.of(campsites.map(site => site.name)).size == campsites.size
   expect campsites.all(site => Set.of(site.marked).size == site.marked.size <= Mark.all.size)
+  expect kits.all(kit => kit.marks <= Mark.all.size)
 }

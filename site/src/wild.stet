@@ -3,9 +3,9 @@
 import random { Rng }
 import ./campsite { Campsite }
 import ./field { Hole, Move, Wind, all_holes }
+import ./kits { kits }
 import ./pitch { Pitch }
 import ./puzzle { Puzzle }
-import ./trail { campsites }
 
 const first_names = [
   "Badger", "Bramble", "Clover", "Cricket", "Foxglove", "Heron", "Otter", "Thistle", "Willow",
@@ -31,16 +31,14 @@ fn is_inviting(puzzle: Puzzle) -> Bool {
     and puzzle.start.web.ropes.all(rope => shape.length(rope) > 12)
 }
 
-// Borrows the ropes of a campsite on the trail, other than the first, which has only one mark.
 fn propose(edit rng: Rng) -> Campsite? {
-  model = campsites[between(edit rng, 1, campsites.size - 1)]
-  finished = (try model.puzzle()).goal
+  kit = kits[rng.below(kits.size)]
   wind = Wind { x: between(edit rng, -2, 2), y: between(edit rng, -2, 2) }
-  neat = finished.pegs.map(hole => hole.shifted(between(edit rng, -1, 1), between(edit rng, -1, 1)))
-  var pitch = try Pitch.raise(finished.web, wind, neat)
+  neat = kit.pegs.map(hole => hole.shifted(between(edit rng, -1, 1), between(edit rng, -1, 1)))
+  var pitch = try Pitch.raise(kit.web(), wind, neat)
 
   var plan = List<Move>()
-  move_count = between(edit rng, 2, min(model.marked.size, 4))
+  move_count = between(edit rng, 2, min(kit.marks, 4))
   for home in rng.sample(neat, move_count) {
     peg = try neat.find(home)
     choices =
@@ -50,13 +48,15 @@ fn propose(edit rng: Rng) -> Campsite? {
   }
 
   Campsite {
-    ..model,
     name: "{try one_of(edit rng, first_names)} {try one_of(edit rng, last_names)}",
     tip: "The camper would put this right in {plan.size} moves. Can you match that?",
+    pattern: kit.pattern,
+    guy_limit: kit.guy_limit,
+    line_limit: kit.line_limit,
     wind,
     pegs: pitch.pegs,
     plan,
-    marked: rng.sample(model.pattern.hem, model.marked.size),
+    marked: rng.sample(kit.pattern.hem, kit.marks),
   }
 }
 
