@@ -7,6 +7,7 @@ import ./game
 import ./gauges { Gauges }
 import ./hand
 import ./help { Help }
+import ./logbook
 import ./sound { BrowserSpeaker, Speaker }
 import ./status { Status }
 import ./trail_map { TrailMap }
@@ -15,6 +16,9 @@ with Speaker = BrowserSpeaker {}
 
 // No handler, even one that's added later, starts a note while Mute is on.
 claim before Speaker.play(_, _, _) { not sound.is_muted }
+
+// `record` takes only a round that's won, and there's no other way to save a result.
+claim never uses Storage.set except [logbook.record, sound.toggle]
 
 task follow_address {
   restart on game.requested
