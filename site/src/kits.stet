@@ -21,7 +21,13 @@ pub const kits: List<Kit> = [
   kit(hexagon, 35, 26, 5, [(3, 1), (8, 0), (9, 5), (6, 8), (4, 8), (0, 5)]),
 ]
 
-fn kit(pattern: Pattern, guy_limit: Size, line_limit: Size, marks: Size, pegs: [(Int, Int)]) -> Kit {
+fn kit(
+  pattern: Pattern,
+  guy_limit: Size,
+  line_limit: Size,
+  marks: Size,
+  pegs: [(Int, Int)],
+) -> Kit {
   Kit { pattern, guy_limit, line_limit, marks, pegs: pegs.map(((x, y)) => Hole(x, y)) }
 }
 
