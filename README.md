@@ -10,6 +10,16 @@ There's a trail of twelve campsites, a new wild one each day, and as many random
 
 The page is HTML and SVG, written in Stet. Stet's pages are experimental, and this one has been tried only in Chromium.
 
+## Questions for the owner
+
+The brief doesn't settle these, so each is left as it was built.
+
+- **Should a half-played puzzle be kept?** A reload, Back, or a visit to another campsite loses its moves without warning, and a win in the wild isn't kept either. The browser could keep the latest round at each campsite.
+- **Should a wild campsite's par be the true fewest moves?** It's the length of the camper's plan. Of wild campsites 0 to 399, 20 can be done in fewer, and 12 of those, such as `?wild=8`, in a single move. A search could set par. Throwing such campsites away would change what their addresses open.
+- **Should a hint consider every hole?** It uses only those that the camper had each peg in, so it can miss a quicker win. At First Peg, after peg A goes to column 6, row 1, it sends B to column 10, which doesn't win, though column 9 would. After six moves at random, about one position in 500 gets no hint.
+- **Should the address always name the campsite?** The bare address opens each player's first unsolved one, so a friend who's sent it may see another puzzle. The campsite's own address appears once it's chosen on the trail. Filling that in at once would mend this, but a bookmark would then no longer resume the trail.
+- **Should "Next site" after tonight's campsite open tomorrow's?** It opens the next number, which on most days is tomorrow's date. It could open a random one.
+
 ## Choices that the brief left open
 
 - Holes are one pace apart, on a field of 11 by 9. Each campsite's wind is steady.
@@ -17,6 +27,8 @@ The page is HTML and SVG, written in Stet. Stet's pages are experimental, and th
 - A rope may reach its limit exactly. Only the settled shape counts, and not the way that a peg is carried. Lengths are shown rounded up to a tenth.
 - Ropes may cross, and pegs may go under the cloth or the blanket.
 - Par earns three stars, up to twice par earns two, and finishing earns one. A wild campsite's par is the length of the camper's plan, which may not be the shortest.
+- A held peg follows only the pointer or keys that are carrying it, until there's a fresh press on the board. A shortcut that's held down runs once, apart from Undo and Redo.
+- Mute stops new sounds. One that has begun plays out, which takes under two seconds.
 - The browser keeps your best result at each campsite on the trail. It doesn't keep a puzzle that's half played, or results in the wild.
 
 ## The rules, and what's proved
@@ -35,30 +47,32 @@ The rules use exact fractions, so rounding never decides one. These are proved f
 | Every puzzle's poles come from the layout that its plan reaches, and each move on the way is allowed. No puzzle starts solved. | `Puzzle`, `Pitch.after` |
 | A puzzle is solved just when each marked knot is within a fifth of a pace of its pole. | `Puzzle.is_solved_by`, `Puzzle.is_over_pole` |
 | Lengths and distances are rounded up to a tenth, and are past a limit just when the rule says so. If any rope is overstrained, so is the one that's picked as tightest. | shape.stet |
-| A hint is an allowed move that begins a solution. There's always one at the start, and wherever an unsolved puzzle can be finished using only holes that the camper had each peg in. | `suggest` in advice.stet |
+| A hint is an allowed move, after which the puzzle can still be solved. There's always one at the start, and wherever an unsolved puzzle can be finished using only holes that the camper had each peg in. | `suggest` in advice.stet |
 | Stars go by par as above, and fewer moves never earn fewer. | `stars_for` in puzzle.stet |
-| A result is recorded only for a round that's won. Adding it to the logbook keeps the better result, and leaves other campsites' alone. | `record` and `Logbook.note` in logbook.stet |
+| A result is recorded only for a round that's won. Adding it to the logbook keeps the better result, and leaves other campsites' alone. | `record` and `Logbook.note` in logbook.stet, and app.stet |
+| No note is sent to the speaker while Mute is on. | app.stet |
 | A number that's accepted from an address, and the next site after it, always name a campsite that exists. | stop.stet |
 
 The proofs stop here:
 
-- They say nothing of a call that panics or never ends, as one would panic if a huge web overflowed.
+- They say nothing of a call that panics or never ends, as one would panic if a web overflowed. A web of about 20 points can, and the largest here has 12.
 - The elimination that solves a web's equations isn't proved. Its answer is checked each time that a web is tied, and it's proved that a well-tied web is refused only if that answer is wrong or missing.
 - A wild campsite keeps the rules because each one is checked as it's made, and thrown away if it doesn't.
-- They end at the values that the page is given, and don't cover what it draws or which move a gesture makes. The one about recording a result covers every handler, and rests on Stet's experimental model of a page.
+- They end at the values that the page is given, and don't cover what it draws or which move a gesture makes. Those about recording a result and about Mute cover every handler, and rest on Stet's experimental model of a page.
+- Any move can be taken back, so any allowed move would meet the claim about hints. That a hint brings a win closer is only tested.
+- That a result is saved under the right campsite, with the number of moves that were played, is only tested.
 
 ## What's only tested
 
 - The elimination gets the right answer, for every web of five points with single ropes, for random larger ones, and for every campsite.
-- Every campsite on the trail makes a puzzle, and is small enough not to overflow.
+- Every campsite on the trail makes a puzzle, and every web on the trail or in the wild is small enough not to overflow.
 - Shapes, refusals, poles and wins match a slow model that reads each campsite as it's written (model.tests), on the trail and in the wild.
 - Each campsite on the trail can be played in par, and in no fewer moves, by an exhaustive search in par.tests.
-- The search for a wild campsite ends. What each address opens never changes: stop.tests pins the trail and a thousand wild numbers. Wild campsites borrow from the trail, so changing it, or even adding to it, would change them.
+- The search for a wild campsite ends. What each address opens never changes: stop.tests pins the trail and a thousand wild numbers. Wild campsites are made from kits.stet and patterns.stet, so the trail can grow without changing them.
 - Hints take the shortest way through the camper's holes, so following them does finish the puzzle.
 - The round, the puzzle and the campsite that the page holds belong together, which game.stet checks after each event of every page test.
 - All that the page shows and does: the drawing, the marking of ropes, the gauges, dragging, touch, keys, undo, stars and saving. game.tests compares the ropes, knots, poles, lit holes and gauges with the model through random play. The wobble after a move is only for show, and is tested to end on the exact shape.
-
-No test listens to the sounds, or checks that Mute silences them.
+- A move, a refusal and a win each send their notes to the speaker. No test listens to what the browser makes of them.
 
     stet prove --thorough
     stet test --thorough --scripts
@@ -68,7 +82,7 @@ No test listens to the sounds, or checks that Mute silences them.
 | Part | Files in site/src |
 |-|-|
 | Rules | field, balance, balance_proofs, equations, web, shape, pitch, puzzle, round |
-| Campsites | patterns, campsite, trail, wild, stop, advice, advice_proofs |
+| Campsites | patterns, campsite, trail, kits, wild, stop, advice, advice_proofs |
 | Geometry and wording | point, cloth, springs, marks, words |
 | State | game, hand, commands, logbook, sound |
 | The board | board, meadow, weather, picnic, canopy, rigging, pegs, guides |

@@ -9,11 +9,12 @@ import ./puzzle { Puzzle, covers_poles, leads_to }
 // The first move of the shortest solution that uses only holes in which the camper had each peg.
 // Gives none if there isn't one, which can't happen at the start.
 pub fn suggest(puzzle: Puzzle, pitch: Pitch) -> Move? {
-  // A hint is never refused, never leaves its peg where it is, and always begins a solution.
+  // A hint is never refused, and never leaves its peg where it is.
   claim if result is some(move) {
     move.peg < pitch.pegs.size and pitch.pegs[move.peg] != move.to and pitch.refusal(move) is none
   }
 
+  // Any move can be taken back, so this doesn't say that a hint gets closer. Only tests do.
   claim if result is some(move) {
     any route: List<Move> { route.first() == move and solves(puzzle, pitch, route) }
   }
