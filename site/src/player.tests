@@ -32,6 +32,20 @@ pub fn play_plan(tab: BrowserTab, site: Campsite) {
   }
 }
 
+// Makes moves such as "A6,1 B9,2", whose columns and rows count from 1, as they do on the page.
+pub fn play(tab: BrowserTab, moves: Str) {
+  for move in moves.split(' ') {
+    label = tab.name_of(css("[aria-label^='Peg {move[..1]},']"))
+    drag(tab, hole_in(label), hole_in(move))
+  }
+}
+
+// The hole that's named by the two numbers in some words.
+fn hole_in(words: Str) -> (Int, Int) {
+  numbers = words[1..].replace(",", " ").replace(".", "").words().list().filter_map(w => w.to_int())
+  (numbers[0] - 1, numbers[1] - 1)
+}
+
 pub fn press_keys(tab: BrowserTab, keys: Str) {
   for key in keys.split(' ') { tab.press(key) }
 }
