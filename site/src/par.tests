@@ -1,12 +1,14 @@
-// Checks that no campsite on the trail can be solved in fewer moves than its par.
+// Checks that no campsite can be solved in fewer moves than its par.
 //
 // Trying every series of moves would take too long. So this first lists every layout that solves
 // the puzzle, and then tries only the moves that leave one of those within reach.
+import ./campsite { Campsite }
 import ./field { Hole, Move, all_holes, columns, rows }
 import ./hammock { hammock }
 import ./pitch { Pitch }
 import ./puzzle { Puzzle, pole_reach }
 import ./trail { campsites }
+import ./wild { wild_campsite }
 
 // Along one axis, every way to place the remaining pegs that leaves each marked knot near its pole.
 fn near_placings(puzzle: Puzzle, goal: [Int], extent: Int, placed: [Int]) -> List<List<Int>> {
@@ -67,12 +69,23 @@ fn can_reach(pitch: Pitch, layouts: [List<Hole>], moves: Int) -> Bool {
   false
 }
 
-test "par is the fewest moves that can solve each campsite" {
-  puzzle = campsites[each(0..campsites.size)].puzzle() else panic("it keeps the rules")
-  layouts = solving_layouts(puzzle)
-  expect can_reach(puzzle.start, layouts, puzzle.par())
-  expect not can_reach(puzzle.start, layouts, puzzle.par() - 1)
+fn expect_true_par(site: Campsite) {
+  puzzle = site.puzzle() else panic("it keeps the rules")
+  (layouts, par) = (solving_layouts(puzzle), puzzle.par())
+  expect can_reach(puzzle.start, layouts, par)
+  expect not can_reach(puzzle.start, layouts, par - 1)
 }
+
+test "par is the fewest moves that can solve each campsite on the trail" {
+  expect_true_par(campsites[each(0..campsites.size)])
+}
+
+test "it's the fewest at each of the first hundred wild campsites" {
+  set_time_limit(120s)
+  expect_true_par(wild_campsite(each(0..100)))
+}
+
+test "it's the fewest at any other" (number: Int) { expect_true_par(wild_campsite(number)) }
 
 // If the search overlooked a layout or a move, a par that could be beaten would pass.
 test "the search lists every layout that solves a small puzzle, and finds a short cut" {
