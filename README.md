@@ -15,7 +15,6 @@ The page is HTML and SVG, written in Stet. Stet's pages are experimental, and th
 The brief doesn't settle these, so each is left as it was built.
 
 - **Should a half-played puzzle be kept?** A reload, Back, or a visit to another campsite loses its moves without warning, and a win in the wild isn't kept either. The browser could keep the latest round at each campsite.
-- **Should a wild campsite's par be the true fewest moves?** It's the length of the camper's plan. Of wild campsites 0 to 399, 20 can be done in fewer, and 12 of those, such as `?wild=8`, in a single move. A search could set par. Throwing such campsites away would change what their addresses open.
 - **Should a hint consider every hole?** It uses only those that the camper had each peg in, so it can miss a quicker win. At First Peg, after peg A goes to column 6, row 1, it sends B to column 10, which doesn't win, though column 9 would. After six moves at random, about one position in 500 gets no hint.
 - **Should the address always name the campsite?** The bare address opens each player's first unsolved one, so a friend who's sent it may see another puzzle. The campsite's own address appears once it's chosen on the trail. Filling that in at once would mend this, but a bookmark would then no longer resume the trail.
 - **Should "Next site" after tonight's campsite open tomorrow's?** It opens the next number, which on most days is tomorrow's date. It could open a random one.
@@ -26,7 +25,7 @@ The brief doesn't settle these, so each is left as it was built.
 - A knot is over its pole when it's within a fifth of a pace, which is when it fits inside the pole's ring. Any layout that does this for every marked knot wins.
 - A rope may reach its limit exactly. Only the settled shape counts, and not the way that a peg is carried. Lengths are shown rounded up to a tenth.
 - Ropes may cross, and pegs may go under the cloth or the blanket.
-- Par earns three stars, up to twice par earns two, and finishing earns one. A wild campsite's par is the length of the camper's plan, which may not be the shortest.
+- Par is the fewest moves that can win, using any holes, and may be 1. Par earns three stars, up to twice par earns two, and finishing earns one.
 - A held peg follows only the pointer or keys that are carrying it, until there's a fresh press on the board. A shortcut that's held down runs once, apart from Undo and Redo.
 - Mute stops new sounds. One that has begun plays out, which takes under two seconds.
 - The browser keeps your best result at each campsite on the trail. It doesn't keep a puzzle that's half played, or results in the wild.
@@ -67,7 +66,7 @@ The proofs stop here:
 - The elimination gets the right answer, for every web of five points with single ropes, for random larger ones, and for every campsite.
 - Every campsite on the trail makes a puzzle, and every web on the trail or in the wild is small enough not to overflow.
 - Shapes, refusals, poles and wins match a slow model that reads each campsite as it's written (model.tests), on the trail and in the wild.
-- Each campsite on the trail can be played in par, and in no fewer moves, by an exhaustive search in par.tests.
+- Each campsite can be played in par, and in no fewer moves, by an exhaustive search in par.tests.
 - The search for a wild campsite ends. What each address opens never changes: stop.tests pins the trail and a thousand wild numbers. Wild campsites are made from kits.stet and patterns.stet, so the trail can grow without changing them.
 - Hints take the shortest way through the camper's holes, so following them does finish the puzzle.
 - The round, the puzzle and the campsite that the page holds belong together, which game.stet checks after each event of every page test.
@@ -81,7 +80,7 @@ The proofs stop here:
 
 | Part | Files in site/src |
 |-|-|
-| Rules | field, balance, balance_proofs, equations, web, shape, pitch, puzzle, round |
+| Rules | field, balance, balance_proofs, equations, web, shape, pitch, puzzle, round, wins, par |
 | Campsites | patterns, campsite, trail, kits, wild, stop, advice, advice_proofs |
 | Geometry and wording | point, cloth, springs, marks, words |
 | State | game, hand, commands, logbook, sound |

@@ -3,6 +3,7 @@ import ./advice_proofs {
   has_one_shape, is_explored, is_route, none_solves, nothing_was_missed, sets_off,
 }
 import ./field { Hole, Move }
+import ./par { par_route }
 import ./pitch { Pitch, can_follow }
 import ./puzzle { Puzzle, covers_poles, leads_to }
 
@@ -38,16 +39,16 @@ pub spec fn has_no_way_on(puzzle: Puzzle, pitch: Pitch) -> Bool {
   }
 }
 
-// The move is to a hole in which the camper had that peg.
+// The move is to a hole in which the camper had that peg, or would put it to make par.
 pub spec fn is_campers(puzzle: Puzzle, move: Move) -> Bool {
-  puzzle.plan.has(move) or puzzle.start.pegs.get(move.peg) == move.to
+  par_route(puzzle).has(move) or puzzle.plan.has(move) or puzzle.start.pegs.get(move.peg) == move.to
 }
 
 fn campers_moves(puzzle: Puzzle) -> List<Move> {
   claim every move: Move { result.has(move) == is_campers(puzzle, move) }
 
   pegs = puzzle.start.pegs
-  puzzle.plan + List.filled_by(pegs.size, peg => Move { peg, to: pegs[peg] })
+  par_route(puzzle) + puzzle.plan + List.filled_by(pegs.size, peg => Move { peg, to: pegs[peg] })
 }
 
 fn shortest_route(puzzle: Puzzle, pitch: Pitch) -> List<Move>? {

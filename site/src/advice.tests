@@ -1,6 +1,7 @@
 import ./campsite { Campsite }
 import ./field { all_holes }
 import ./model
+import ./par { par_of, par_route }
 import ./trail { campsites }
 import ./wild { wild_campsite }
 
@@ -19,9 +20,11 @@ fn follow_advice(puzzle: Puzzle, take pitch: Pitch) -> Int {
 }
 
 // By the slow model, the fewest moves to a solution, if each is to a hole that the camper had that
-// peg in.
+// peg in, or that a short cut to par uses.
 fn fewest_moves(site: Campsite, pegs: [Hole]) -> Int? {
-  choices = site.plan + List.filled_by(pegs.size, peg => Move { peg, to: site.pegs[peg] })
+  short_cut = par_route(site.puzzle() else panic("it keeps the rules"))
+  choices =
+    short_cut + site.plan + List.filled_by(pegs.size, peg => Move { peg, to: site.pegs[peg] })
   var tried = Set<List<Hole>>(), latest: List<List<Hole>> = [pegs.list()], moves = 0
   while not latest.is_empty() {
     if latest.any(layout => model.is_solved(site, layout)) { return moves }
@@ -62,22 +65,23 @@ fn strayed(site: Campsite, strays: Strays) -> Pitch {
 
 test "from the start, the advice solves each campsite in par" {
   puzzle = campsites[each(0..campsites.size)].puzzle() else panic("it keeps the rules")
-  expect follow_advice(puzzle, puzzle.start) == puzzle.par()
+  expect follow_advice(puzzle, puzzle.start) == par_of(puzzle)
 }
 
-test "from the start, it solves a wild campsite in par or better" (number: Int) {
+test "from the start, it solves a wild campsite in par" (number: Int) {
   puzzle = wild_campsite(number).puzzle() else panic("it keeps the rules")
-  expect follow_advice(puzzle, puzzle.start) <= puzzle.par()
+  expect follow_advice(puzzle, puzzle.start) == par_of(puzzle)
 }
 
 test "after any one stray move there's advice, which takes at most one more than par" {
   set_time_limit(120s)
   site = each(campsites[each(0..campsites.size)], wild_campsite(each(0..12)))
   puzzle = site.puzzle() else panic("it keeps the rules")
+  par = par_of(puzzle)
   for peg in 0..site.pegs.size {
     for to in all_holes {
       pitch = puzzle.start.after([Move { peg, to }]) else continue
-      expect follow_advice(puzzle, pitch) <= puzzle.par() + 1
+      expect follow_advice(puzzle, pitch) <= par + 1
     }
   }
 }

@@ -11,6 +11,7 @@ import ./logbook
 import ./sound { BrowserSpeaker, Speaker }
 import ./status { Status }
 import ./trail_map { TrailMap }
+import ./words { challenge }
 
 with Speaker = BrowserSpeaker {}
 
@@ -48,7 +49,7 @@ view Page() {
       <hgroup>
         <p class="eyebrow">{game.stop.label()}</p>
         <h2>{game.campsite.name}</h2>
-        <p class="tip">{game.campsite.tip}</p>
+        <p class="tip">{game.campsite.tip else challenge(game.par)}</p>
       </hgroup>
       <div class="ground"><Board key={game.stop.label()}/><Status/></div>
       <Controls/>

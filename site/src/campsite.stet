@@ -1,4 +1,4 @@
-// A campsite is a puzzle as it's written down, with its name and a word of advice.
+// A campsite is a puzzle as it's written down, with its name and perhaps a word of advice.
 import ./field { Hole, Move, Wind }
 import ./patterns { Pattern, is_tied_as }
 import ./pitch { Pitch, can_stand }
@@ -6,7 +6,7 @@ import ./puzzle { Puzzle, can_be_set }
 
 pub data Campsite {
   name: Text,
-  tip: Text,
+  tip: Text? = none,
   pattern: Pattern,
   guy_limit: Size,
   line_limit: Size,

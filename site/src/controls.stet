@@ -16,7 +16,7 @@ pub view Controls() {
       </span>
       <span id="par">
         if logbook.best_at(game.campsite) is some(best) { "Best {best} · " }
-        "Par {game.puzzle.par()}"
+        "Par {game.par}"
       </span>
     </p>
     <div class="buttons">

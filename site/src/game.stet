@@ -5,6 +5,7 @@ import ./advice { suggest }
 import ./campsite { Campsite }
 import ./field { Move }
 import ./logbook
+import ./par { par_of }
 import ./puzzle { Puzzle }
 import ./round { Round }
 import ./stop { Stop }
@@ -19,6 +20,7 @@ pub live requested = Stop.parse(router.query("site"), router.query("wild")) else
 pub var stop = @requested
 pub var campsite = @stop.campsite()
 pub var puzzle = puzzle_at(@campsite)
+pub live par = par_of(@puzzle)
 pub var round = Round(@puzzle.start)
 pub var history = undo.History<Round>.new()
 

@@ -1,12 +1,12 @@
-// Checks that no campsite can be solved in fewer moves than its par.
+// Checks that no campsite can be solved in fewer moves than its par, by a search that shares no
+// code with the one in par.stet.
 //
 // Trying every series of moves would take too long. So this first lists every layout that solves
 // the puzzle, and then tries only the moves that leave one of those within reach.
 import ./campsite { Campsite }
-import ./field { Hole, Move, all_holes, columns, rows }
+import ./field { columns, rows }
 import ./hammock { hammock }
-import ./pitch { Pitch }
-import ./puzzle { Puzzle, pole_reach }
+import ./puzzle { pole_reach }
 import ./trail { campsites }
 import ./wild { wild_campsite }
 
@@ -71,13 +71,17 @@ fn can_reach(pitch: Pitch, layouts: [List<Hole>], moves: Int) -> Bool {
 
 fn expect_true_par(site: Campsite) {
   puzzle = site.puzzle() else panic("it keeps the rules")
-  (layouts, par) = (solving_layouts(puzzle), puzzle.par())
+  (layouts, par) = (solving_layouts(puzzle), par_of(puzzle))
   expect can_reach(puzzle.start, layouts, par)
   expect not can_reach(puzzle.start, layouts, par - 1)
 }
 
 test "par is the fewest moves that can solve each campsite on the trail" {
-  expect_true_par(campsites[each(0..campsites.size)])
+  site = campsites[each(0..campsites.size)]
+  expect_true_par(site)
+
+  // The logbook takes the plan's length for par, so that it needn't search twelve campsites.
+  expect site.puzzle().map(puzzle => par_of(puzzle)) == site.plan.size
 }
 
 test "it's the fewest at each of the first hundred wild campsites" {

@@ -53,8 +53,6 @@ pub fn Puzzle.set(take start: Pitch, take plan: List<Move>, take marked: List<Si
   Puzzle { start, plan, goal, marked }
 }
 
-pub fn Puzzle.par(self) -> Int { @plan.size }
-
 pub fn Puzzle.is_over_pole(self, shape: Shape, knot: Int) -> Bool {
   // The 2 is the fifth of a pace that the player is promised.
   claim result == is_close(shape, @goal.shape, knot, 2)
@@ -72,10 +70,10 @@ pub spec fn covers_poles(puzzle: Puzzle, shape: Shape) -> Bool {
   every knot in puzzle.marked { is_close(shape, puzzle.goal.shape, knot, pole_reach) }
 }
 
-pub proof fn every_puzzle_can_be_solved_in_par(puzzle: Puzzle) {
+pub proof fn every_puzzle_is_solved_by_its_plan(puzzle: Puzzle) {
   claim not covers_poles(puzzle, puzzle.start.shape)
   claim puzzle.start.after(puzzle.plan) is some(end) and covers_poles(puzzle, end.shape)
-  claim puzzle.par() == puzzle.plan.size > 0
+  claim puzzle.plan.size > 0
 
   if puzzle.plan.is_empty() { move_order_never_matters(puzzle.start, puzzle.goal) }
 }

@@ -13,7 +13,7 @@ live message = {
   } else if hand.held is some(move) {
     holding_message(move)
   } else if game.is_solved {
-    verdict(game.round.moves, game.puzzle.par())
+    verdict(game.round.moves, game.par)
   } else if game.hint_level != :nothing {
     hint_message()
   } else {
@@ -39,7 +39,7 @@ fn hint_message() -> Text {
 pub view Status() {
   <div class="banner" class.refused={hand.refusal is not none} class.solved={game.is_solved}>
     if game.is_solved {
-      <div class="award"><Stars count={stars_for(game.round.moves, game.puzzle.par())}/></div>
+      <div class="award"><Stars count={stars_for(game.round.moves, game.par)}/></div>
     }
     <p id="status" role="status">{@message}</p>
     if game.is_solved {

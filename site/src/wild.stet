@@ -49,7 +49,6 @@ fn propose(edit rng: Rng) -> Campsite? {
 
   Campsite {
     name: "{try one_of(edit rng, first_names)} {try one_of(edit rng, last_names)}",
-    tip: "The camper would put this right in {plan.size} moves. Can you match that?",
     pattern: kit.pattern,
     guy_limit: kit.guy_limit,
     line_limit: kit.line_limit,

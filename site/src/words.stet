@@ -29,13 +29,15 @@ pub fn wind_name(wind: Wind) -> Text {
 expect wind_name(Wind { x: 3, y: -1 }) == "fresh, from the southwest"
 expect wind_name(Wind { x: -1, y: 1 }) == "light, from the northeast"
 
-pub fn verdict(moves: Int, par: Int) -> Text {
-  took = "Supper is served! That took {moves.with_noun("move", "moves")}"
-  if moves == par { return "{took}, right on par." }
-  if moves < par { "{took}, which beats the camper." } else { "{took}, and par is {par}." }
+// What's said under the name of a campsite that has no tip of its own.
+pub fn challenge(par: Int) -> Text {
+  "The camper would put this right in {par.with_noun("move", "moves")}. Can you match that?"
 }
 
-expect verdict(1, 2) == "Supper is served! That took 1 move, which beats the camper."
+pub fn verdict(moves: Int, par: Int) -> Text {
+  took = "Supper is served! That took {moves.with_noun("move", "moves")}"
+  if moves == par { "{took}, right on par." } else { "{took}, and par is {par}." }
+}
 
 fn point_name(puzzle: Puzzle, point: Size) -> Text {
   if point < puzzle.start.pegs.size { return "peg {letter(point)}" }
