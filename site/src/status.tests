@@ -1,5 +1,5 @@
 import test_tabs { css, open_tab }
-import ./player { play, text }
+import ./player { play, press_keys, text }
 
 with test_tabs
 
@@ -25,4 +25,17 @@ test "a wild par is less than the camper's plan only where there's a short cut" 
   expect text(tab, "#status") == "Supper is served! That took 2 moves, right on par."
   tab.visit("/?wild=1")
   expect text(tab, "#par") == "Par 2"
+}
+
+test "a hint names the only move that wins, though the camper never used its hole" {
+  tab = open_tab("/?site=1")
+  play(tab, "A6,1")
+  for _ in 0..2 {
+    press_keys(tab, "h h")
+    expect text(tab, "#status") == "The camper would move peg B to column 9, row 2."
+  }
+
+  tab.visit("/?wild=20270106")
+  press_keys(tab, "h h")
+  expect text(tab, "#status") == "The camper would move peg C to column 10, row 9."
 }
