@@ -45,6 +45,26 @@ fn fewest_moves(site: Campsite, pegs: [Hole]) -> Int? {
   none
 }
 
+// Every pitch that's one move away.
+fn neighbors(pitch: Pitch) -> List<Pitch> {
+  var found = List<Pitch>()
+  for peg, home in pitch.pegs {
+    for to in all_holes {
+      if to != home and pitch.after([Move { peg, to }]) is some(next) { found.push(next) }
+    }
+  }
+
+  found
+}
+
+// The fewest moves that win, by trying every hole, or none if that's more than two.
+fn quickest_win(puzzle: Puzzle, pitch: Pitch) -> Int? {
+  if puzzle.is_solved_by(pitch) { return 0 }
+  near = neighbors(pitch)
+  if near.any(next => puzzle.is_solved_by(next)) { return 1 }
+  if near.any(next => neighbors(next).any(end => puzzle.is_solved_by(end))) { 2 } else { none }
+}
+
 fn expect_best_advice(site: Campsite, pitch: Pitch) {
   puzzle = site.puzzle() else panic("it keeps the rules")
   match fewest_moves(site, pitch.pegs) {
@@ -94,6 +114,23 @@ test "after stray moves, the advice is as good as the model's" (number: u8, stra
 test "so is the advice in the wild" (number: Int, strays: Strays) {
   site = wild_campsite(number)
   expect_best_advice(site, strayed(site, strays))
+}
+
+// Straying from the goal finds more positions that are near a win than straying from the start.
+fn expect_quickest_advice(site: Campsite, strays: Strays) {
+  puzzle = site.puzzle() else panic("it keeps the rules")
+  pitch = strayed(Campsite { ..site, pegs: puzzle.goal.pegs }, strays)
+  if quickest_win(puzzle, pitch) is some(moves) { expect follow_advice(puzzle, pitch) == moves }
+}
+
+test "where one or two moves can win, the advice takes no more" (number: u8, strays: Strays) {
+  set_time_limit(120s)
+  expect_quickest_advice(campsites[Int(number) % campsites.size], strays)
+}
+
+test "it takes no more in the wild" (number: Int, strays: Strays) {
+  set_time_limit(120s)
+  expect_quickest_advice(wild_campsite(number), strays)
 }
 
 // Stray moves seldom get this far.
