@@ -15,7 +15,6 @@ The page is HTML and SVG, written in Stet. Stet's pages are experimental, and th
 The brief doesn't settle these, so each is left as it was built.
 
 - **Should a half-played puzzle be kept?** A reload, Back, or a visit to another campsite loses its moves without warning, and a win in the wild isn't kept either. The browser could keep the latest round at each campsite.
-- **Should a hint consider every hole?** It uses only those that the camper had each peg in, so it can miss a quicker win. At First Peg, after peg A goes to column 6, row 1, it sends B to column 10, which doesn't win, though column 9 would. After six moves at random, about one position in 500 gets no hint.
 - **Should the address always name the campsite?** The bare address opens each player's first unsolved one, so a friend who's sent it may see another puzzle. The campsite's own address appears once it's chosen on the trail. Filling that in at once would mend this, but a bookmark would then no longer resume the trail.
 - **Should "Next site" after tonight's campsite open tomorrow's?** It opens the next number, which on most days is tomorrow's date. It could open a random one.
 
@@ -26,6 +25,7 @@ The brief doesn't settle these, so each is left as it was built.
 - A rope may reach its limit exactly. Only the settled shape counts, and not the way that a peg is carried. Lengths are shown rounded up to a tenth.
 - Ropes may cross, and pegs may go under the cloth or the blanket.
 - Par is the fewest moves that can win, using any holes, and may be 1. Par earns three stars, up to twice par earns two, and finishing earns one.
+- Wherever one or two moves can win, a hint begins a shortest win. Further out, it begins the shortest one that uses only the camper's holes, which from the start takes par.
 - A held peg follows only the pointer or keys that are carrying it, until there's a fresh press on the board. A shortcut that's held down runs once, apart from Undo and Redo.
 - Mute stops new sounds. One that has begun plays out, which takes under two seconds.
 - The browser keeps your best result at each campsite on the trail. It doesn't keep a puzzle that's half played, or results in the wild.

@@ -3,12 +3,13 @@ import ./advice_proofs {
   has_one_shape, is_explored, is_route, none_solves, nothing_was_missed, sets_off,
 }
 import ./field { Hole, Move }
-import ./par { par_route }
+import ./par { par_route, shortest_win }
 import ./pitch { Pitch, can_follow }
 import ./puzzle { Puzzle, covers_poles, leads_to }
 
-// The first move of the shortest solution that uses only holes in which the camper had each peg.
-// Gives none if there isn't one, which can't happen at the start.
+// The first move of a shortest win, if that takes one or two. Trying every hole for longer would be
+// slow, so further out it's of the shortest win that uses only the camper's holes. Gives none if
+// there isn't one, which can't happen at the start.
 pub fn suggest(puzzle: Puzzle, pitch: Pitch) -> Move? {
   // A hint is never refused, and never leaves its peg where it is.
   claim if result is some(move) {
@@ -23,7 +24,8 @@ pub fn suggest(puzzle: Puzzle, pitch: Pitch) -> Move? {
   claim if result is none { has_no_way_on(puzzle, pitch) }
   claim if pitch == puzzle.start { result is not none }
 
-  shortest_route(puzzle, pitch)?.first()
+  if shortest_win(puzzle, pitch, 2) is some(route) { return route.first() }
+  campers_route(puzzle, pitch)?.first()
 }
 
 pub spec fn solves(puzzle: Puzzle, start: Pitch, route: [Move]) -> Bool {
@@ -51,7 +53,7 @@ fn campers_moves(puzzle: Puzzle) -> List<Move> {
   par_route(puzzle) + puzzle.plan + List.filled_by(pegs.size, peg => Move { peg, to: pegs[peg] })
 }
 
-fn shortest_route(puzzle: Puzzle, pitch: Pitch) -> List<Move>? {
+fn campers_route(puzzle: Puzzle, pitch: Pitch) -> List<Move>? {
   claim if result is some(route) {
     route.size > 0 and sets_off(pitch, route) and solves(puzzle, pitch, route)
   }

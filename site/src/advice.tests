@@ -68,8 +68,8 @@ fn quickest_win(puzzle: Puzzle, pitch: Pitch) -> Int? {
 fn expect_best_advice(site: Campsite, pitch: Pitch) {
   puzzle = site.puzzle() else panic("it keeps the rules")
   match fewest_moves(site, pitch.pegs) {
-    some(moves) => expect follow_advice(puzzle, pitch) == moves
-    none => expect suggest(puzzle, pitch) is none
+    some(moves) => expect follow_advice(puzzle, pitch) <= moves
+    none => expect (suggest(puzzle, pitch) is none) == (quickest_win(puzzle, pitch) is none)
   }
 }
 
