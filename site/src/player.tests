@@ -34,10 +34,13 @@ pub fn play_plan(tab: BrowserTab, site: Campsite) {
 
 // Makes moves such as "A6,1 B9,2", whose columns and rows count from 1, as they do on the page.
 pub fn play(tab: BrowserTab, moves: Str) {
-  for move in moves.split(' ') {
-    label = tab.name_of(css("[aria-label^='Peg {move[..1]},']"))
-    drag(tab, hole_in(label), hole_in(move))
-  }
+  for move in moves.split(' ') { play_move(tab, move) }
+}
+
+// The move may also be in words, as in "A to column 6, row 1."
+pub fn play_move(tab: BrowserTab, move: Str) {
+  label = tab.name_of(css("[aria-label^='Peg {move[..1]},']"))
+  drag(tab, hole_in(label), hole_in(move))
 }
 
 // The hole that's named by the two numbers in some words.

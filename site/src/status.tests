@@ -1,5 +1,5 @@
-import test_tabs { css, open_tab }
-import ./player { play, press_keys, text }
+import test_tabs { BrowserTab, css, open_tab }
+import ./player { play, play_move, press_keys, text }
 
 with test_tabs
 
@@ -38,4 +38,34 @@ test "a hint names the only move that wins, though the camper never used its hol
   tab.visit("/?wild=20270106")
   press_keys(tab, "h h")
   expect text(tab, "#status") == "The camper would move peg C to column 10, row 9."
+}
+
+// Asks for hints and follows them, until the puzzle is solved.
+fn follow_hints(tab: BrowserTab) {
+  for _ in 0..12 {
+    if tab.count(css(".award")) == 1 { return }
+    press_keys(tab, "h h")
+    hint = text(tab, "#status")
+    play_move(tab, hint.strip_prefix("The camper would move peg ") else panic("there's no hint"))
+    expect not text(tab, "#status").starts_with("Refused")
+  }
+
+  panic("the hints didn't win")
+}
+
+test "hints win from where the camper's own holes are out of reach" {
+  set_time_limit(120s)
+  (address, moves, count) =
+    each(("/?site=5", "A2,4 C10,2 A6,5", "3"), ("/?site=12", "C2,6 B1,7 A3,6 C7,8", "4"))
+  tab = open_tab(address)
+  tab.set_reduced_motion(true)
+  play(tab, moves)
+  expect text(tab, "#moves") == count
+  follow_hints(tab)
+}
+
+test "hints make par from the start of a wild campsite that has a short cut" {
+  tab = open_tab("/?wild=37")
+  follow_hints(tab)
+  expect text(tab, "#status") == "Supper is served! That took 2 moves, right on par."
 }
