@@ -1,7 +1,9 @@
+import random
 import ./campsite { Campsite }
 import ./field { all_holes }
 import ./model
 import ./par { par_of, par_route }
+import ./round { Round }
 import ./trail { campsites }
 import ./wild { wild_campsite }
 
@@ -131,6 +133,39 @@ test "where one or two moves can win, the advice takes no more" (number: u8, str
 test "it takes no more in the wild" (number: Int, strays: Strays) {
   set_time_limit(120s)
   expect_quickest_advice(wild_campsite(number), strays)
+}
+
+// Makes so many allowed moves at random, unless one of them wins.
+fn scrambled(puzzle: Puzzle, moves: Int, seed: Int) -> Round {
+  var rng = random.new(seed), round = Round(puzzle.start)
+  while round.moves < moves and not puzzle.is_solved_by(round.pitch) {
+    peg = rng.below(round.pitch.pegs.size)
+    _ = round.play(Move { peg, to: all_holes[rng.below(all_holes.size)] })
+  }
+
+  round
+}
+
+fn expect_advice_wins(site: Campsite, moves: Int, seed: Int) {
+  puzzle = site.puzzle() else panic("it keeps the rules")
+  var round = scrambled(puzzle, moves, seed), seen = Set<List<Hole>>()
+  while not model.is_solved(site, round.pitch.pegs) {
+    expect not seen.has(round.pitch.pegs)
+    seen.add(round.pitch.pegs)
+    move = suggest(puzzle, round.pitch) else panic("the advice led nowhere")
+    expect round.play(move) is none and model.is_allowed(site, round.pitch.pegs)
+  }
+}
+
+test "however the pegs are scrambled, the advice wins, and never comes back to a layout" {
+  set_time_limit(120s)
+  site = each(campsites[each(0..campsites.size)], wild_campsite(each(0..12)))
+  for seed in 0..60 { expect_advice_wins(site, 4 + seed % 30, seed) }
+}
+
+test "it wins at any wild campsite, after any scramble" (number: Int, moves: u8, seed: Int) {
+  set_time_limit(120s)
+  expect_advice_wins(wild_campsite(number), moves, seed)
 }
 
 // Stray moves seldom get this far.
