@@ -6,26 +6,48 @@ import ./field { Hole, Move }
 import ./par { par_route, shortest_win }
 import ./pitch { Pitch, can_follow }
 import ./puzzle { Puzzle, covers_poles, leads_to }
+import ./round { Round }
 
 // The first move of a shortest win, if that takes one or two. Trying every hole for longer would be
-// slow, so further out it's of the shortest win that uses only the camper's holes. Gives none if
-// there isn't one, which can't happen at the start.
-pub fn suggest(puzzle: Puzzle, pitch: Pitch) -> Move? {
+// slow, so further out it's of the shortest win that uses only the camper's holes. Where there's no
+// such win, it's a step back toward the start, where there always is one.
+pub fn suggest(puzzle: Puzzle, round: Round) -> Move? {
+  spec pitch = round.pitch
+  spec is_of_puzzle = puzzle.start.after(round.played) == pitch
+
   // A hint is never refused, and never leaves its peg where it is.
-  claim if result is some(move) {
+  claim if is_of_puzzle and result is some(move) {
     move.peg < pitch.pegs.size and pitch.pegs[move.peg] != move.to and pitch.refusal(move) is none
   }
 
-  // Any move can be taken back, so this doesn't say that a hint gets closer. Only tests do.
-  claim if result is some(move) {
-    any route: List<Move> { route.first() == move and solves(puzzle, pitch, route) }
+  claim if is_of_puzzle { (result is none) == covers_poles(puzzle, pitch.shape) }
+
+  match shortest_win(puzzle, round.pitch, 2) else campers_route(puzzle, round.pitch) {
+    some(route) => route.first()
+    none => step_back(puzzle.start, round)
+  }
+}
+
+// The move to the round's earliest layout that's one move away, which skips any detour since then.
+fn step_back(start: Pitch, round: Round) -> Move? {
+  var earlier = copy start.pegs
+  for move in round.played {
+    if move_between(round.pitch.pegs, earlier) is some(back) { return back }
+    earlier[move.peg] = move.to
   }
 
-  claim if result is none { has_no_way_on(puzzle, pitch) }
-  claim if pitch == puzzle.start { result is not none }
+  none
+}
 
-  if shortest_win(puzzle, pitch, 2) is some(route) { return route.first() }
-  campers_route(puzzle, pitch)?.first()
+// Gives none unless the layouts differ in just one peg.
+fn move_between(from: [Hole], to: [Hole]) -> Move? {
+  for peg, hole in to {
+    if hole != from[peg] {
+      return if from[peg + 1..] == to[peg + 1..] { Move { peg, to: hole } } else { none }
+    }
+  }
+
+  none
 }
 
 pub spec fn solves(puzzle: Puzzle, start: Pitch, route: [Move]) -> Bool {

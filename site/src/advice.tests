@@ -3,19 +3,18 @@ import ./campsite { Campsite }
 import ./field { all_holes }
 import ./model
 import ./par { par_of, par_route }
-import ./round { Round }
 import ./trail { campsites }
 import ./wild { wild_campsite }
 
 type Strays = [(u8, i8, i8); 4]
 
-// How many suggestions it takes to solve the puzzle. Once there's one, there must always be
-// another.
-fn follow_advice(puzzle: Puzzle, take pitch: Pitch) -> Int {
+// How many suggestions it takes to solve the puzzle, with no moves to take back.
+fn follow_advice(puzzle: Puzzle, pitch: Pitch) -> Int {
+  var round = Round(pitch)
   for moves in 0..20 {
-    if puzzle.is_solved_by(pitch) { return moves }
-    move = suggest(puzzle, pitch) else panic("the advice led nowhere")
-    expect pitch.make(move) is none
+    if puzzle.is_solved_by(round.pitch) { return moves }
+    move = suggest(puzzle, round) else panic("the advice led nowhere")
+    expect round.play(move) is none
   }
 
   panic("the advice went round in circles")
@@ -69,10 +68,7 @@ fn quickest_win(puzzle: Puzzle, pitch: Pitch) -> Int? {
 
 fn expect_best_advice(site: Campsite, pitch: Pitch) {
   puzzle = site.puzzle() else panic("it keeps the rules")
-  match fewest_moves(site, pitch.pegs) {
-    some(moves) => expect follow_advice(puzzle, pitch) <= moves
-    none => expect (suggest(puzzle, pitch) is none) == (quickest_win(puzzle, pitch) is none)
-  }
+  if fewest_moves(site, pitch.pegs) is some(moves) { expect follow_advice(puzzle, pitch) <= moves }
 }
 
 fn strayed(site: Campsite, strays: Strays) -> Pitch {
@@ -138,7 +134,7 @@ test "it takes no more in the wild" (number: Int, strays: Strays) {
 // Makes so many allowed moves at random, unless one of them wins.
 fn scrambled(puzzle: Puzzle, moves: Int, seed: Int) -> Round {
   var rng = random.new(seed), round = Round(puzzle.start)
-  while round.moves < moves and not puzzle.is_solved_by(round.pitch) {
+  while round.moves() < moves and not puzzle.is_solved_by(round.pitch) {
     peg = rng.below(round.pitch.pegs.size)
     _ = round.play(Move { peg, to: all_holes[rng.below(all_holes.size)] })
   }
@@ -152,7 +148,7 @@ fn expect_advice_wins(site: Campsite, moves: Int, seed: Int) {
   while not model.is_solved(site, round.pitch.pegs) {
     expect not seen.has(round.pitch.pegs)
     seen.add(round.pitch.pegs)
-    move = suggest(puzzle, round.pitch) else panic("the advice led nowhere")
+    move = suggest(puzzle, round) else panic("the advice led nowhere")
     expect round.play(move) is none and model.is_allowed(site, round.pitch.pegs)
   }
 }
@@ -168,11 +164,12 @@ test "it wins at any wild campsite, after any scramble" (number: Int, moves: u8,
   expect_advice_wins(wild_campsite(number), moves, seed)
 }
 
-// Stray moves seldom get this far.
-test "there's no advice in a tangle that the model can't undo either" {
-  site = campsites[3]
-  tangle = Campsite { ..site, pegs: [Hole(9, 6), Hole(0, 8), Hole(1, 6), Hole(0, 5)] }
-  pitch = tangle.pitch() else panic("the ropes hold")
-  expect fewest_moves(site, pitch.pegs) is none
-  expect_best_advice(site, pitch)
+test "a step back skips a detour" {
+  start = campsites[0].pitch() else panic("it keeps the rules")
+  var round = Round(start)
+  for (peg, x, y) in [(0, 2, 1), (1, 6, 1), (0, 3, 1), (1, 7, 1), (0, 2, 1)] {
+    expect round.play(Move { peg, to: Hole(x, y) }) is none
+  }
+
+  expect step_back(start, round) == Move { peg: 1, to: Hole(5, 1) }
 }

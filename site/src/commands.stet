@@ -25,7 +25,7 @@ pub fn is_available(chosen: Action) -> Bool {
   match chosen {
     :undo => game.history.can_undo()
     :redo => game.history.can_redo()
-    :restart => game.round.moves > 0
+    :restart => game.round.moves() > 0
     :hint => not game.is_solved
     :put_back => hand.held is not none
     :next_site => game.is_solved

@@ -8,7 +8,7 @@ pub view Controls() {
   <section class="controls" aria-label="Moves">
     <p class="score">
       <span>
-        <strong id="moves">{game.round.moves}</strong> if game.round.moves == 1 {
+        <strong id="moves">{game.round.moves()}</strong> if game.round.moves() == 1 {
           " move"
         } else {
           " moves"

@@ -59,7 +59,7 @@ test "a hint names a peg, and then its hole, and lasts until a move is made" {
   expect tab.count(css(".hint")) == 0
 }
 
-test "a hint says so when the pegs are too far astray" {
+test "a hint takes a move back when the pegs are too far astray" {
   set_time_limit(120s)
   tab = open_tab("/?site=4")
   var pegs = [(0, 3), (4, 1), (10, 8), (1, 6)]
@@ -72,9 +72,8 @@ test "a hint says so when the pegs are too far astray" {
     pegs[peg] = (x, y)
   }
 
-  tab.click("Hint")
-  expect text(tab, "#status")
-    == "The camper can't see a way from here. Undo some moves, or restart."
+  for _ in 0..2 { tab.click("Hint") }
+  expect text(tab, "#status") == "The camper would move peg B to column 9, row 1."
   tab.click("Restart")
   tab.click("Hint")
   expect tab.count(css("#hinted-peg")) == 1

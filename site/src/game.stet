@@ -28,14 +28,14 @@ pub var history = undo.History<Round>.new()
 pub var refused: Move? = none
 
 pub var hint_level = HintLevel.nothing
-pub live hint = if @hint_level == :nothing { none } else { suggest(@puzzle, @round.pitch) }
+pub live hint = if @hint_level == :nothing { none } else { suggest(@puzzle, @round) }
 
 pub live is_solved = @puzzle.is_solved_by(@round.pitch)
 
 // The rules compare the round with the puzzle, so these have to be about the same campsite.
 tested claim @puzzle.start.pegs == @campsite.pegs and @puzzle.plan == @campsite.plan
 tested claim @round.pitch.web == @puzzle.start.web and @round.pitch.wind == @campsite.wind
-tested claim if @round.moves == 0 { @round.pitch == @puzzle.start }
+tested claim @puzzle.start.after(@round.played) == @round.pitch
 tested claim if @refused is some(move) { @round.pitch.refusal(move) is not none }
 
 fn puzzle_at(site: Campsite) -> Puzzle { site.puzzle() else panic("a campsite breaks the rules") }

@@ -41,5 +41,5 @@ pub fn record(site: Campsite, puzzle: Puzzle, round: Round) {
   // No handler, even one that's added later, can save a result for a round that isn't won.
   proved require covers_poles(puzzle, round.pitch.shape)
 
-  @saved.change(it => it.note(site.name, round.moves))
+  @saved.change(it => it.note(site.name, round.moves()))
 }

@@ -2,19 +2,23 @@
 import ./field { Move }
 import ./pitch { Pitch, Refusal }
 
-pub type Round { pub readonly pitch: Pitch, pub readonly moves: Int }
+// `played` has the moves that led to `pitch`.
+pub type Round { pub readonly pitch: Pitch, pub readonly played: List<Move> }
 
 pub fn Round.new(take pitch: Pitch) -> Round {
-  claim result.pitch == old pitch and result.moves == 0
+  claim result.pitch == old pitch and result.played == []
 
-  Round { pitch, moves: 0 }
+  Round { pitch, played: [] }
 }
+
+pub fn Round.moves(self) -> Int { @played.size }
 
 pub fn Round.play(edit self, move: Move) -> Refusal? {
   require move.peg < @pitch.pegs.size
 
   // The player is charged one move if a peg changed holes, and otherwise nothing.
-  claim @moves == old @moves + (if @pitch.pegs == old @pitch.pegs { 0 } else { 1 })
+  claim @moves() == old @moves() + (if @pitch.pegs == old @pitch.pegs { 0 } else { 1 })
+  claim @played == if @pitch.pegs == old @pitch.pegs { old @played } else { old @played + [move] }
   claim result == old @pitch.refusal(move)
   claim @pitch.web == old @pitch.web and @pitch.wind == old @pitch.wind
   claim if result is not none { identical(self, old self) }
@@ -25,6 +29,6 @@ pub fn Round.play(edit self, move: Move) -> Refusal? {
 
   if @pitch.pegs[move.peg] == move.to { return none }
   if @pitch.make(move) is some(refusal) { return refusal }
-  @moves += 1
+  @played.push(move)
   none
 }

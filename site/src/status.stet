@@ -13,9 +13,9 @@ live message = {
   } else if hand.held is some(move) {
     holding_message(move)
   } else if game.is_solved {
-    verdict(game.round.moves, game.par)
-  } else if game.hint_level != :nothing {
-    hint_message()
+    verdict(game.round.moves(), game.par)
+  } else if game.hint is some(move) {
+    hint_message(move)
   } else {
     "Drag a peg to another hole, or tap the peg and then the hole."
   }
@@ -29,8 +29,7 @@ fn holding_message(move: Move) -> Text {
   }
 }
 
-fn hint_message() -> Text {
-  move = game.hint else return "The camper can't see a way from here. Undo some moves, or restart."
+fn hint_message(move: Move) -> Text {
   opening = "The camper would move peg {letter(move.peg)}"
   if game.hint_level == :peg { return "{opening} next. Ask again to see where." }
   "{opening} to {hole_name(move.to)}."
@@ -39,7 +38,7 @@ fn hint_message() -> Text {
 pub view Status() {
   <div class="banner" class.refused={hand.refusal is not none} class.solved={game.is_solved}>
     if game.is_solved {
-      <div class="award"><Stars count={stars_for(game.round.moves, game.par)}/></div>
+      <div class="award"><Stars count={stars_for(game.round.moves(), game.par)}/></div>
     }
     <p id="status" role="status">{@message}</p>
     if game.is_solved {
