@@ -1,5 +1,5 @@
 import test_tabs { css, open_tab }
-import ./player { drag, play_plan, text }
+import ./player { drag, play, play_plan, text }
 import ./wild { wild_campsite }
 
 with test_tabs
@@ -78,4 +78,17 @@ test "the page opens at the first campsite that's unsolved, or else at the trail
   tab.store(:local, "logbook", logbook)
   tab.reload()
   expect text(tab, "h2") == name and text(tab, "#total") == "{stars} of 36 stars"
+}
+
+test "an impossible best counts as no result, and the next win replaces it" {
+  tab = open_tab("/")
+  tab.store(:local, "logbook", `{"best":{"First Peg":-4,"Give and Take":2}}`)
+  tab.reload()
+  expect text(tab, "h2") == "First Peg" and text(tab, "#par") == "Par 1"
+  expect text(tab, "#total") == "3 of 36 stars"
+  play(tab, "B10,2")
+  expect text(tab, "#par") == "Best 1 · Par 1" and text(tab, "#total") == "6 of 36 stars"
+  tab.visit("/?site=1")
+  tab.reload()
+  expect text(tab, "#par") == "Best 1 · Par 1" and text(tab, "#total") == "6 of 36 stars"
 }
