@@ -92,3 +92,25 @@ test "an impossible best counts as no result, and the next win replaces it" {
   tab.reload()
   expect text(tab, "#par") == "Best 1 · Par 1" and text(tab, "#total") == "6 of 36 stars"
 }
+
+test "at every campsite, a stored best counts just when it's par or more" {
+  tab = open_tab("/")
+  past_par = each(-1000, -5, -1, 0, 1)
+  entries = campsites.map(site => "\"{site.name}\":{site.plan.size + past_par}").join(",")
+  tab.store(:local, "logbook", "\{\"best\":\{{entries}}}")
+  stars = if past_par < 0 { 0 } else if past_par == 0 { 36 } else { 24 }
+  expect text(tab, "#total") == "{stars} of 36 stars" and tab.count(css("nav .earned")) == stars
+  for i, site in campsites {
+    tab.click(css("nav a[href='?site={i + 1}']"))
+    best = if past_par < 0 { "" } else { "Best {site.plan.size + past_par} · " }
+    expect text(tab, "#par") == "{best}Par {site.plan.size}"
+  }
+}
+
+test "a win over par replaces a best that's just under it, and leaves the rest" {
+  tab = open_tab("/?site=2")
+  tab.store(:local, "logbook", `{"best":{"Give and Take":1,"Short Rope":3}}`)
+  play(tab, "A5,1 A6,1 B11,9")
+  expect text(tab, "#par") == "Best 3 · Par 2"
+  expect tab.stored(:local, "logbook") == `{"best":{"Give and Take":3,"Short Rope":3}}`
+}
