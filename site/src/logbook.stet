@@ -11,26 +11,42 @@ import ./trail { campsites }
 data Logbook { best: Map<Text, Int> = Map() }
 Logbook is Json
 
-fn Logbook.note(edit self, name: Str, moves: Int) {
-  claim @best.get(name) == min(moves, (old @best).get(name) else moves)
-  claim every other: Text {
-    if other != name { @best.get(other) == (old @best).get(other) }
+// On the trail, each plan is as short as any win can be.
+fn par_at(site: Campsite) -> Int { site.plan.size }
+
+// Nobody can beat par, so a best that does is damage, and counts as no result.
+fn Logbook.best_at(self, site: Campsite) -> Int? {
+  claim every moves: Int {
+    (result == moves) == (@best.get(site.name) == moves and moves >= site.plan.size)
   }
 
-  // No result is ever lost or made worse.
-  claim every site, before in old @best { @best.get(site) is some(now) and now <= before }
+  moves = try @best.get(site.name)
+  if moves < par_at(site) { none } else { moves }
+}
 
-  @best[name] = min(moves, @best.get(name) else moves)
+fn Logbook.note(edit self, site: Campsite, moves: Int) {
+  claim @best.get(site.name) == min(moves, (old self).best_at(site) else moves)
+  claim every other: Text {
+    if other != site.name { @best.get(other) == (old @best).get(other) }
+  }
+
+  // No result that could have been played is ever lost or made worse.
+  claim every name, before in old @best {
+    @best.get(name) is some(now)
+      and (now <= before or (name == site.name and before < site.plan.size))
+  }
+
+  @best[site.name] = min(moves, @best_at(site) else moves)
 }
 
 live saved = storage.slot("logbook", Logbook {})
 
 pub live total_stars = campsites.sum(site => stars_at(site))
 
-pub fn best_at(site: Campsite) -> Int? { @saved.value.best.get(site.name) }
+pub fn best_at(site: Campsite) -> Int? { @saved.value.best_at(site) }
 
 pub fn stars_at(site: Campsite) -> Int {
-  if best_at(site) is some(moves) { stars_for(moves, site.plan.size) } else { 0 }
+  if best_at(site) is some(moves) { stars_for(moves, par_at(site)) } else { 0 }
 }
 
 pub fn first_unsolved() -> Stop {
@@ -41,5 +57,5 @@ pub fn record(site: Campsite, puzzle: Puzzle, round: Round) {
   // No handler, even one that's added later, can save a result for a round that isn't won.
   proved require covers_poles(puzzle, round.pitch.shape)
 
-  @saved.change(it => it.note(site.name, round.moves()))
+  @saved.change(it => it.note(site, round.moves()))
 }
