@@ -1,5 +1,5 @@
-import test_tabs { css, open_blank_tab, open_tab, wait }
-import ./player { click_hole, drag, is_peg_in, resting_place, text }
+import test_tabs { BrowserTab, css, open_blank_tab, open_tab, wait }
+import ./player { click_hole, drag, is_peg_in, play, resting_place, text }
 
 with test_tabs
 
@@ -54,4 +54,22 @@ test "a second random campsite isn't the first again" {
   first = tab.address()
   tab.click("Random site")
   expect tab.address() != first
+}
+
+fn wild_number(tab: BrowserTab) -> Int {
+  tab.address().strip_prefix("/?wild=")?.to_int() else panic("it's a wild campsite")
+}
+
+test "the next site after tonight's isn't tomorrow's" {
+  tab = open_tab("/?wild=20270109")
+  play(tab, "A2,1 B9,2")
+  if each(true, false) { tab.click("Next site") } else { tab.press("n") }
+  expect wild_number(tab) < 100_000
+}
+
+test "the next site after a wild one that's no date is the next number" {
+  tab = open_tab("/?wild=8")
+  play(tab, "A3,1")
+  if each(true, false) { tab.click("Next site") } else { tab.press("n") }
+  expect tab.address() == "/?wild=9"
 }
