@@ -52,6 +52,9 @@ pub fn Stop.campsite(self) -> Campsite {
 pub fn Stop.next(self) -> Stop {
   claim if exists(self) { exists(result) and result != self }
 
+  // It never gives away the campsite of any night, from the year 1000 on.
+  claim if result is :wild(number) { not (1000_01_01 <= number <= 9999_12_31) }
+
   match self {
     :trail(number) if number < campsites.size => :trail(number + 1)
     :trail(_) => :wild(1)

@@ -1,5 +1,6 @@
 import test_tabs { BrowserTab, css, open_blank_tab, open_tab, wait }
-import ./player { click_hole, drag, is_peg_in, play, resting_place, text }
+import ./player { click_hole, drag, is_peg_in, play, play_plan, resting_place, text }
+import ./wild { wild_campsite }
 
 with test_tabs
 
@@ -72,4 +73,17 @@ test "the next site after a wild one that's no date is the next number" {
   play(tab, "A3,1")
   if each(true, false) { tab.click("Next site") } else { tab.press("n") }
   expect tab.address() == "/?wild=9"
+}
+
+test "just the eight-digit numbers lead on to a random site, by the link and by the shortcut" {
+  set_time_limit(120s)
+  number = each(9_999_999, 10_000_000, 2027_12_31, 99_999_999, 100_000_000)
+  tab = open_tab("/?wild={number}")
+  play_plan(tab, wild_campsite(number))
+  if each(true, false) { tab.click("Next site") } else { tab.press("n") }
+  expect if "{number}".size == 8 {
+    wild_number(tab) < 100_000
+  } else {
+    wild_number(tab) == number + 1
+  }
 }
