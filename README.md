@@ -16,7 +16,6 @@ The brief doesn't settle these, so each is left as it was built.
 
 - **Should a half-played puzzle be kept?** A reload, Back, or a visit to another campsite loses its moves without warning, and a win in the wild isn't kept either. The browser could keep the latest round at each campsite.
 - **Should the address always name the campsite?** The bare address opens each player's first unsolved one, so a friend who's sent it may see another puzzle. The campsite's own address appears once it's chosen on the trail. Filling that in at once would mend this, but a bookmark would then no longer resume the trail.
-- **Should "Next site" after tonight's campsite open tomorrow's?** It opens the next number, which on most days is tomorrow's date. It could open a random one.
 
 ## Choices that the brief left open
 
@@ -27,6 +26,7 @@ The brief doesn't settle these, so each is left as it was built.
 - Par is the fewest moves that can win, using any holes, and may be 1. Par earns three stars, up to twice par earns two, and finishing earns one.
 - Wherever one or two moves can win, a hint begins a shortest win. Further out, it begins the shortest one that uses only the camper's holes, which from the start takes par. If there's none, it goes back to the round's earliest layout that's one move away, and that counts as a move.
 - A held peg follows only the pointer or keys that are carrying it, until there's a fresh press on the board. A shortcut that's held down runs once, apart from Undo and Redo.
+- "Next site" opens the next number. After a wild campsite with eight digits, which may be a night's, it opens a random one.
 - Mute stops new sounds. One that has begun plays out, which takes under two seconds.
 - The browser keeps your best result at each campsite on the trail. It doesn't keep a puzzle that's half played, or results in the wild. A stored best that's below par counts as no result, and the next win there replaces it.
 

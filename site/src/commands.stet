@@ -41,7 +41,7 @@ pub fn perform(chosen: Action) {
     :restart => game.start_over()
     :hint => game.ask_for_hint()
     :put_back => {}
-    :next_site => router.push(game.stop.next().address())
+    :next_site => router.push(game.next_stop.address())
     :mute => sound.toggle()
     :help => @shows_help = true
   }

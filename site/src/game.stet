@@ -8,7 +8,7 @@ import ./logbook
 import ./par { par_of }
 import ./puzzle { Puzzle }
 import ./round { Round }
-import ./stop { Stop }
+import ./stop { Stop, draw }
 
 // How much of the next move has been given away.
 pub type HintLevel = nothing | peg | hole
@@ -18,6 +18,7 @@ var default_stop = logbook.first_unsolved()
 pub live requested = Stop.parse(router.query("site"), router.query("wild")) else @default_stop
 
 pub var stop = @requested
+pub var next_stop = @stop.next(draw())
 pub var campsite = @stop.campsite()
 pub var puzzle = puzzle_at(@campsite)
 pub live par = par_of(@puzzle)
@@ -43,6 +44,7 @@ fn puzzle_at(site: Campsite) -> Puzzle { site.puzzle() else panic("a campsite br
 pub fn open_requested() {
   if @stop == @requested { return }
   @stop = @requested
+  @next_stop = @stop.next(draw())
   @campsite = @stop.campsite()
   @puzzle = puzzle_at(@campsite)
   @round = Round(@puzzle.start)

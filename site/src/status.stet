@@ -42,7 +42,7 @@ pub view Status() {
     }
     <p id="status" role="status">{@message}</p>
     if game.is_solved {
-      <a class="button primary" href={game.stop.next().address()}>"Next site"</a>
+      <a class="button primary" href={game.next_stop.address()}>"Next site"</a>
     }
   </div>
 }

@@ -5,6 +5,12 @@ import ./wild { wild_campsite }
 
 pub type Stop = trail(number: Int) | wild(number: Int)
 
+// The numbers that a random campsite can have.
+const random_sites = 100_000
+type Draw = Int where 0 <= it < random_sites
+
+pub fn draw() -> Draw { Random.below(random_sites) }
+
 spec fn exists(stop: Stop) -> Bool {
   match stop {
     :trail(number) => 1 <= number <= campsites.size
@@ -48,8 +54,9 @@ pub fn Stop.campsite(self) -> Campsite {
   }
 }
 
-// The trail's end leads into the wild.
-pub fn Stop.next(self) -> Stop {
+// The trail's end leads into the wild. A number of eight digits may be a date, so it leads to the
+// random campsite that was `drawn`.
+pub fn Stop.next(self, drawn: Draw) -> Stop {
   claim if exists(self) { exists(result) and result != self }
 
   // It never gives away the campsite of any night, from the year 1000 on.
@@ -58,6 +65,7 @@ pub fn Stop.next(self) -> Stop {
   match self {
     :trail(number) if number < campsites.size => :trail(number + 1)
     :trail(_) => :wild(1)
+    :wild(10_000_000..=99_999_999) => :wild(drawn)
     :wild(number) => :wild(number.checked_add(1) else 1)
   }
 }
@@ -67,6 +75,6 @@ pub proof fn numbers_read_back(number: Int) {
   claim if exists(:wild(number)) { Stop.parse(none, "{number}") == some(:wild(number)) }
 }
 
-expect Stop.parse("12", none)?.next() == some(:wild(1))
-expect [7, Int.max_value()].map(number => Stop.wild(number).next().number()) == [8, 1]
+expect Stop.parse("12", none)?.next(5) == some(:wild(1))
+expect [7, 2027_01_09, Int.max_value()].map(number => Stop.wild(number).next(5).number()) == [8, 5, 1]
 expect Stop.parse(each("0", "13", "x", ""), "-1") is none

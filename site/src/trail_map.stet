@@ -6,7 +6,7 @@ import time
 import ./game
 import ./logbook
 import ./stars { Stars }
-import ./stop { Stop }
+import ./stop { Stop, draw }
 import ./trail { campsites }
 
 pub view TrailMap() {
@@ -21,7 +21,7 @@ pub view TrailMap() {
       <button on.click={router.push(tonight().address())}>
         <Icon name={icons.moon_star}/>"Tonight's site"
       </button>
-      <button on.click={router.push(Stop.wild(Random.below(100_000)).address())}>
+      <button on.click={router.push(Stop.wild(draw()).address())}>
         <Icon name={icons.dices}/>"Random site"
       </button>
     </div>

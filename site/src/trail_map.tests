@@ -79,11 +79,9 @@ test "just the eight-digit numbers lead on to a random site, by the link and by 
   set_time_limit(120s)
   number = each(9_999_999, 10_000_000, 2027_12_31, 99_999_999, 100_000_000)
   tab = open_tab("/?wild={number}")
+  tab.set_reduced_motion(true)
   play_plan(tab, wild_campsite(number))
   if each(true, false) { tab.click("Next site") } else { tab.press("n") }
-  expect if "{number}".size == 8 {
-    wild_number(tab) < 100_000
-  } else {
-    wild_number(tab) == number + 1
-  }
+  next = wild_number(tab)
+  expect if "{number}".size == 8 { next < 100_000 } else { next == number + 1 }
 }
