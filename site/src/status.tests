@@ -69,3 +69,10 @@ test "hints make par from the start of a wild campsite that has a short cut" {
   follow_hints(tab)
   expect text(tab, "#status") == "Supper is served! That took 2 moves, right on par."
 }
+
+test "a refusal keeps the limit apart from the count of other ropes" {
+  tab = open_tab("/?site=3")
+  play(tab, "A2,1")
+  expect text(tab, "#status")
+    == "Refused. The rope from peg A to the sun knot would stretch to 3.1 paces, and its limit is 2.9. That would overstrain 1 other rope too."
+}
