@@ -1,3 +1,4 @@
+import ./field { Move, all_holes }
 import ./trail { campsites }
 
 test "a refusal names the rope that's furthest past its limit, by its two ends" {
@@ -13,4 +14,17 @@ test "a refusal names the rope that's furthest past its limit, by its two ends" 
     == "The rope from peg C to the moon knot would stretch to 4.2 paces, and its limit is 2.9. 2 other ropes would be overstrained too."
   expect explain(:overstrained([plain_line]), puzzle, shape)
     == "A rope between two plain knots would stretch to 3.3 paces, and its limit is 2.9."
+}
+
+test "in every refusal, there's a word between one figure and the next" {
+  puzzle = campsites[each(0..campsites.size)].puzzle() else panic("it keeps the rules")
+  for peg in 0..puzzle.start.pegs.size {
+    for to in all_holes {
+      refusal = puzzle.start.refusal(Move { peg, to }) else continue
+      words = explain(refusal, puzzle, puzzle.start.shape_after(Move { peg, to })).words().list()
+      for i in 1..words.size {
+        expect not (words[i - 1][0].is_digit() and words[i][0].is_digit())
+      }
+    }
+  }
 }
