@@ -112,7 +112,7 @@ test "every overstrained rope is marked, and the worst one is named" {
   tab = open_tab("/?site=3")
   carry(tab, (4, 1), (0, 0))
   expect text(tab, "#status")
-    == "Not there. The rope from peg A to the sun knot would stretch to 3.3 paces, and its limit is 2.9. 1 other rope would be overstrained too."
+    == "Not there. The rope from peg A to the sun knot would stretch to 3.3 paces, and its limit is 2.9. That would overstrain 1 other rope too."
   expect tab.count(css(".overstrained")) == 2
 }
 

@@ -58,7 +58,7 @@ pub fn explain(refusal: Refusal, puzzle: Puzzle, shape: Shape) -> Text {
       worst = shape.tightest(ropes) else panic("a refusal names at least one rope")
       length = decimal(shape.length(worst))
       others = if ropes.size > 1 {
-        " {(ropes.size - 1).with_noun("other rope", "other ropes")} would be overstrained too."
+        " That would overstrain {(ropes.size - 1).with_noun("other rope", "other ropes")} too."
       } else {
         ""
       }

@@ -11,7 +11,7 @@ test "a refusal names the rope that's furthest past its limit, by its two ends" 
     Rope { from: 5, to: 8, limit: 29 },
   )
   expect explain(:overstrained([sun_guy, moon_guy, plain_line]), puzzle, shape)
-    == "The rope from peg C to the moon knot would stretch to 4.2 paces, and its limit is 2.9. 2 other ropes would be overstrained too."
+    == "The rope from peg C to the moon knot would stretch to 4.2 paces, and its limit is 2.9. That would overstrain 2 other ropes too."
   expect explain(:overstrained([plain_line]), puzzle, shape)
     == "A rope between two plain knots would stretch to 3.3 paces, and its limit is 2.9."
 }
