@@ -19,3 +19,20 @@ test "a knot's label doesn't hide the pole that it's near" with test_tabs {
   expect text(tab, ".share") == "63% | 13%"
   expect_clear_labels(tab)
 }
+
+test "labels stay clear as pegs are carried about, on a desktop and on a phone" with test_tabs {
+  set_time_limit(120s)
+  tab = open_tab("/?site=4")
+  (width, height) = each((1280, 800), (390, 800))
+  tab.resize(width, height)
+  tab.set_reduced_motion(true)
+  for peg in 0..2 {
+    tab.focus(css("#peg-{peg}"))
+    for key in "up up up right right down right down right down left".split(' ') {
+      tab.press(key)
+      expect_clear_labels(tab)
+    }
+
+    tab.press("escape")
+  }
+}
