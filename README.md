@@ -27,6 +27,7 @@ The brief doesn't settle these, so each is left as it was built.
 - Wherever one or two moves can win, a hint begins a shortest win. Further out, it begins the shortest one that uses only the camper's holes, which from the start takes par. If there's none, it goes back to the round's earliest layout that's one move away, and that counts as a move.
 - A held peg follows only the pointer or keys that are carrying it, until there's a fresh press on the board. A shortcut that's held down runs once, apart from Undo and Redo.
 - "Next site" opens the next number. After a wild campsite with eight digits, which may be a night's, it opens a random one.
+- A knot's label goes above the knot. If that would touch its pole's ring or leave the board, it goes below, or just beyond the ring.
 - Mute stops new sounds. One that has begun plays out, which takes under two seconds.
 - The browser keeps your best result at each campsite on the trail. It doesn't keep a puzzle that's half played, or results in the wild. A stored best that's below par counts as no result, and the next win there replaces it.
 

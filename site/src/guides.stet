@@ -2,7 +2,11 @@
 import ./field { Move, all_holes }
 import ./game
 import ./marks { Mark }
-import ./point { Point, point_of, points_of }
+import ./point { Point, board_height, board_width, point_of, points_of }
+import ./rigging { footing_radius, knot_radius }
+
+// How far a label reaches from its middle, with a margin, when guides.css enlarges it for a phone.
+const label_reach = Point(33.0, 17.0)
 
 // Lights the holes that a peg may go to, and rings the one that it came from.
 pub view OpenHoles(peg: Size) {
@@ -31,14 +35,35 @@ pub view Bearings(points: [Point]) {
 
 // Labels each marked knot with how much of a peg's movement it follows.
 pub view Shares(peg: Size, points: [Point]) {
+  live goal = points_of(game.puzzle.goal.shape)
+
   for i, knot in game.puzzle.marked key i {
     web = game.puzzle.start.web
     percent = 100.0 * F64(web.pulls[peg][knot]) / F64(web.scale)
-    <g class="share" transform="translate({points[knot].svg()})">
-      <rect x="-23" y="-39" width="46" height="22" rx="11"/>
-      <text y="-22.5" fill={Mark.all[i].color}>"{percent.round().to_fixed(0)}%"</text>
+    <g class="share" transform="translate({label_spot(points[knot], @goal[knot]).svg()})">
+      <rect x="-23" y="-11" width="46" height="22" rx="11"/>
+      <text y="5.5" fill={Mark.all[i].color}>"{percent.round().to_fixed(0)}%"</text>
     </g>
   }
+}
+
+// The middle of a knot's label. It goes above the knot or else below it, and if the pole is in the
+// way of both, just beyond the pole.
+fn label_spot(knot: Point, pole: Point) -> Point {
+  (knot_gap, pole_gap) = (knot_radius + label_reach.y, footing_radius + label_reach.y)
+  x = knot.x.clamp(label_reach.x, board_width - label_reach.x)
+  for y in [knot.y - knot_gap, knot.y + knot_gap, pole.y - pole_gap, pole.y + pole_gap] {
+    spot = Point(x, y.clamp(label_reach.y, board_height - label_reach.y))
+    if is_clear(spot, knot, knot_radius) and is_clear(spot, pole, footing_radius) { return spot }
+  }
+
+  panic("there's always room on one side")
+}
+
+// A label that's exactly a gap away mustn't be lost to rounding, so it may use up 1 of its margin.
+fn is_clear(label: Point, center: Point, radius: F64) -> Bool {
+  (label.x - center.x).abs() > radius + label_reach.x - 1.0
+    or (label.y - center.y).abs() > radius + label_reach.y - 1.0
 }
 
 // Rings the peg to move, and at the second asking, the hole for it too.

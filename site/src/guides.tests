@@ -36,3 +36,21 @@ test "labels stay clear as pegs are carried about, on a desktop and on a phone" 
     tab.press("escape")
   }
 }
+
+// On a phone, a label is 59.8 by 28.6. A knot is 28 across with its outline, and a pole 58.
+test "wherever a knot and its pole are, even off the board, the label has a clear spot near it" {
+  pole_x = each(0.0, 45.0, 360.0, 720.0)
+  for pole_y in -20..=620 by 8 {
+    pole = Point(pole_x, F64(pole_y))
+    for x in -75..=75 by 15 {
+      for y in -40..=640 by 3 {
+        knot = Point(pole_x + F64(x), F64(y))
+        spot = label_spot(knot, pole)
+        expect 29.9 <= spot.x <= 720.0 - 29.9 and 14.3 <= spot.y <= 600.0 - 14.3
+        expect (spot.x - pole.x).abs() > 29.9 + 29.0 or (spot.y - pole.y).abs() > 14.3 + 29.0
+        expect (spot.x - knot.x).abs() > 29.9 + 14.0 or (spot.y - knot.y).abs() > 14.3 + 14.0
+        expect (spot.y - knot.y.clamp(0.0, 600.0)).abs() < 125.0
+      }
+    }
+  }
+}

@@ -7,10 +7,11 @@ import ./marks { Mark }
 import ./point { Point, pace, points_of }
 import ./puzzle { pole_reach }
 
-const knot_radius = 13.0
+pub const knot_radius = 13.0
 
 // A knot is over its pole just when it fits inside the pole's ring.
 const ring_radius = knot_radius + F64(pole_reach) * pace / 10.0
+pub const footing_radius = ring_radius + 4.0
 
 pub view Ropes(points: [Point]) {
   for i, rope in game.puzzle.start.web.ropes key i {
@@ -50,7 +51,7 @@ pub view Poles() {
       transform="translate({@goal[knot].svg()})"
       color={mark.color}
     >
-      <circle class="footing" r={ring_radius + 4.0}/>
+      <circle class="footing" r={footing_radius}/>
       <circle class="ring" r={ring_radius + 1.5} pathLength="48"/>
       <Icon name={mark.icon} x="-10" y="-10" width="20" height="20"/>
     </g>
