@@ -1,5 +1,5 @@
-import test_tabs { css, open_tab }
-import ./player { carry }
+import test_tabs { BrowserTab, css, open_tab }
+import ./player { carry, press_keys, text }
 
 with test_tabs
 
@@ -61,6 +61,26 @@ test "the page fits a phone, and choosing a campsite brings its board into view"
   expect not tab.overflows_horizontally(css("html"))
   tab.click("Random site")
   expect tab.bounding_box(css("#board")).y > 0.0
+}
+
+// The whole board and the whole status line are in the window, and neither covers the other.
+fn expect_in_view(tab: BrowserTab, width: Int, height: Int) {
+  (board, banner) = (tab.bounding_box(css("#board")), tab.bounding_box(css(".banner")))
+  expect not board.overlaps(banner) and not tab.overflows_horizontally(css("html"))
+  for box in [board] + tab.bounding_boxes(css(".banner, .banner > *")) {
+    expect 0.0 <= box.x and box.x + box.width <= F64(width)
+    expect 0.0 <= box.y and box.y + box.height <= F64(height)
+  }
+}
+
+test "on a phone on its side, a refusal can be read with the whole board in view" {
+  (width, height) = each((844, 390), (667, 375))
+  tab = open_tab("/?site=3")
+  tab.resize(width, height)
+  tab.focus(css("#peg-0"))
+  press_keys(tab, "left left left up enter")
+  expect text(tab, "#status").starts_with("Refused.")
+  expect_in_view(tab, width, height)
 }
 
 test "a knot fits inside its pole's ring just when it's within a fifth of a pace" {
