@@ -83,6 +83,33 @@ test "on a phone on its side, a refusal can be read with the whole board in view
   expect_in_view(tab, width, height)
 }
 
+test "at any size on its side, so can each thing that the status line says" {
+  set_time_limit(120s)
+  (width, height) = each((844, 390), (667, 375), (932, 430), (640, 360))
+  tab = open_tab("/")
+  tab.resize(width, height)
+  tab.set_reduced_motion(true)
+
+  // Full Sail has the longest tip. These keys hold a peg, aim it too far, and have that refused.
+  tab.click(css("nav a", text: "9"))
+  expect_in_view(tab, width, height)
+  tab.focus(css("#peg-2"))
+  for keys in ["enter", "up up up up up up up up", "enter"] {
+    press_keys(tab, keys)
+    expect_in_view(tab, width, height)
+  }
+
+  expect text(tab, "#status").contains("other rope")
+  tab.click("Hint")
+  expect_in_view(tab, width, height)
+
+  tab.click(css("nav a[href='?site=1']"))
+  tab.focus(css("#peg-1"))
+  press_keys(tab, "right enter right right right enter")
+  expect tab.is_visible("Next site")
+  expect_in_view(tab, width, height)
+}
+
 test "a knot fits inside its pole's ring just when it's within a fifth of a pace" {
   tab = open_tab("/")
 
