@@ -28,6 +28,7 @@ The brief doesn't settle these, so each is left as it was built.
 - A held peg follows only the pointer or keys that are carrying it, until there's a fresh press on the board. A shortcut that's held down runs once, apart from Undo and Redo.
 - "Next site" opens the next number. After a wild campsite with eight digits, which may be a night's, it opens a random one.
 - A knot's label goes above the knot. If that would touch its pole's ring or leave the board, it goes below, or just beyond the ring.
+- In a window that's wider than it's tall, and at most 480 pixels high, the status line and the buttons go beside the board.
 - Mute stops new sounds. One that has begun plays out, which takes under two seconds.
 - The browser keeps your best result at each campsite on the trail. It doesn't keep a puzzle that's half played, or results in the wild. A stored best that's below par counts as no result, and the next win there replaces it.
 

@@ -41,3 +41,15 @@ h2 { margin: 0; color: var(--cream); font: 700 2rem / 1.15 var(--font-heading) }
   main { grid-template: none / minmax(0, 1fr); gap: 0.75rem }
   .ground { grid-area: auto }
 }
+
+/* On a phone on its side, the board fills the height, and the words and buttons go beside it. */
+@media (orientation: landscape) and (max-height: 480px) {
+  .page { --board: min((100dvh - 3rem) * 1.2, 60vw); max-width: calc(var(--board) + 26rem); padding-inline: 0.5rem }
+  header { height: 2.5rem }
+  h1 { font-size: 1.05rem }
+  h2 { font-size: 1.25rem }
+  .eyebrow, .tip { margin: 0; font-size: 0.8rem; line-height: 1.3 }
+  main { grid-template: none / var(--board) minmax(0, 1fr); gap: 0.5rem 0.6rem }
+  .ground { display: contents }
+  .ground > :global(#board) { position: sticky; top: 0.5rem; grid-area: 1 / 1 / 5 }
+}

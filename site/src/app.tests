@@ -90,11 +90,11 @@ test "at any size on its side, so can each thing that the status line says" {
   tab.resize(width, height)
   tab.set_reduced_motion(true)
 
-  // Full Sail has the longest tip. These keys hold a peg, aim it too far, and have that refused.
+  // Full Sail has a long tip. These keys hold a peg, aim it too far, and have that refused.
   tab.click(css("nav a", text: "9"))
   expect_in_view(tab, width, height)
   tab.focus(css("#peg-2"))
-  for keys in ["enter", "up up up up up up up up", "enter"] {
+  for keys in ["enter", "left left left left left left left left left left", "enter"] {
     press_keys(tab, keys)
     expect_in_view(tab, width, height)
   }

@@ -14,6 +14,6 @@
 
 @keyframes march { to { stroke-dashoffset: -14 } }
 
-@media (max-width: 520px) {
+@media (max-width: 520px), (orientation: landscape) and (max-height: 480px) {
   .share > * { scale: 1.3 }
 }

@@ -18,3 +18,7 @@ a:hover { background: #ffffff22 }
 a[aria-current] { box-shadow: inset 0 0 0 2px var(--lantern) }
 .wild { display: grid; grid-template-columns: 1fr 1fr; gap: 0.35rem }
 small { display: flex; font-size: 0.65rem }
+
+@media (orientation: landscape) and (max-height: 480px) {
+  nav { grid-column: 1 / -1 }
+}
