@@ -1,11 +1,9 @@
 // Finds a way on from wherever the player has got to.
-import ./advice_proofs {
-  has_one_shape, is_explored, is_route, none_solves, nothing_was_missed, sets_off,
-}
+import ./advice_proofs { is_explored, is_route, none_solves, nothing_was_missed, sets_off }
 import ./field { Hole, Move }
 import ./par { par_route, shortest_win }
-import ./pitch { Pitch, can_follow }
-import ./puzzle { Puzzle, covers_poles, leads_to }
+import ./pitch { Pitch, has_one_shape }
+import ./puzzle { Puzzle, covers_poles, solves }
 import ./round { Round }
 
 // The first move of a shortest win, if that takes one or two. Trying every hole for longer would be
@@ -48,12 +46,6 @@ fn move_between(from: [Hole], to: [Hole]) -> Move? {
   }
 
   none
-}
-
-pub spec fn solves(puzzle: Puzzle, start: Pitch, route: [Move]) -> Bool {
-  can_follow(start, route) and any end: Pitch {
-    leads_to(start, route, end) and covers_poles(puzzle, end.shape)
-  }
 }
 
 // The puzzle is solved already, or can't be by the camper's moves alone.

@@ -1,7 +1,7 @@
 // Why the search for a hint finds a solution if there's one to find. None of this runs.
 import ./advice { has_no_way_on, is_campers }
 import ./field { Hole, Move }
-import ./pitch { Pitch, can_follow, can_stand, layout_after, move_order_never_matters }
+import ./pitch { Pitch, can_follow, can_stand, has_one_shape, is_same_canopy, layout_after }
 import ./puzzle { Puzzle, covers_poles, leads_to }
 
 pub spec fn is_route(start: Pitch, route: [Move], end: Pitch) -> Bool {
@@ -12,8 +12,6 @@ pub spec fn is_route(start: Pitch, route: [Move], end: Pitch) -> Bool {
 pub spec fn sets_off(start: Pitch, route: [Move]) -> Bool {
   if route.first() is some(move) { start.pegs.get(move.peg) != move.to } else { true }
 }
-
-spec fn is_same_canopy(a: Pitch, b: Pitch) -> Bool { a.web == b.web and a.wind == b.wind }
 
 // No layout that's been seen since the start solves the puzzle.
 pub spec fn none_solves(puzzle: Puzzle, start: Pitch, seen: Set<List<Hole>>) -> Bool {
@@ -36,14 +34,6 @@ pub spec fn is_explored(
         and can_stand(start.web, start.wind, layout.with_item_at(move.peg, move.to)) {
       seen.has(layout.with_item_at(move.peg, move.to))
     }
-  }
-}
-
-pub proof fn has_one_shape(pitch: Pitch) {
-  claim every other: Pitch {
-    if is_same_canopy(other, pitch) and other.pegs == pitch.pegs { other.shape == pitch.shape }
-  } by {
-    move_order_never_matters(other, pitch)
   }
 }
 

@@ -4,7 +4,7 @@
 // Trying every series of moves would take too long. So this first lists every layout that solves
 // the puzzle, and then tries only the moves that leave one of those within reach.
 import ./campsite { Campsite }
-import ./field { columns, rows }
+import ./field { all_holes }
 import ./hammock { hammock }
 import ./puzzle { pole_reach }
 import ./trail { campsites }

@@ -1,9 +1,9 @@
 // A canopy as it's pitched now, and the one way to change it.
-import ./balance { Rope, is_balanced }
+import ./balance { Rope, is_balanced, place }
 import ./balance_proofs { balance_is_unique }
 import ./field { Hole, Move, Wind }
 import ./shape { Shape, is_too_long }
-import ./web { Web }
+import ./web { Web, pulled }
 
 pub type Refusal = occupied(peg: Int) | overstrained(ropes: List<Rope>)
 
@@ -17,7 +17,7 @@ pub type Pitch {
   claim every later in 0..@pegs.size {
     every earlier in 0..later { @pegs[earlier] != @pegs[later] }
   }
-  claim is_settled(@shape, @web, @wind, @pegs)
+  claim is_settled(@shape, @web, @wind, @pegs) and is_sum_of_pulls(@shape, @web, @wind, @pegs)
   claim every rope in @web.ropes { not is_too_long(@shape, rope) }
 
 // Each peg is in its hole, and each knot is at the average of its ties, shifted by the wind.
@@ -31,9 +31,18 @@ spec fn is_settled(shape: Shape, web: Web, wind: Wind, pegs: [Hole]) -> Bool {
     }
 }
 
+// Each point follows a fixed share of each peg's movement, wherever the others are.
+spec fn is_sum_of_pulls(shape: Shape, web: Web, wind: Wind, pegs: [Hole]) -> Bool {
+  (xs, ys) = (pegs.map(hole => hole.x * 10), pegs.map(hole => hole.y * 10))
+  every point, drift in web.drift {
+    place(shape.xs, point) == wind.x * drift + pulled(web, point, xs, web.peg_count)
+      and place(shape.ys, point) == wind.y * drift + pulled(web, point, ys, web.peg_count)
+  }
+}
+
 fn settle(web: Web, wind: Wind, pegs: [Hole]) -> Shape {
   require pegs.size == web.peg_count
-  claim is_settled(result, web, wind, pegs)
+  claim is_settled(result, web, wind, pegs) and is_sum_of_pulls(result, web, wind, pegs)
 
   Shape {
     xs: web.settle(pegs.map(hole => hole.x * 10), wind.x),
@@ -156,12 +165,22 @@ pub fn Pitch.after(self, moves: [Move]) -> Pitch? {
   pitch
 }
 
+pub spec fn is_same_canopy(a: Pitch, b: Pitch) -> Bool { a.web == b.web and a.wind == b.wind }
+
 // Whatever moves led to two pitches, the same pegs and wind give them the same shape.
 pub proof fn move_order_never_matters(a: Pitch, b: Pitch) {
   require a.web == b.web and a.wind == b.wind and a.pegs == b.pegs
   claim a.shape == b.shape
 
   settles_one_way(a.shape, a.web, a.wind, a.pegs)
+}
+
+pub proof fn has_one_shape(pitch: Pitch) {
+  claim every other: Pitch {
+    if is_same_canopy(other, pitch) and other.pegs == pitch.pegs { other.shape == pitch.shape }
+  } by {
+    move_order_never_matters(other, pitch)
+  }
 }
 
 // No move is a trap, since the peg can always be put back where it was.

@@ -70,6 +70,12 @@ pub spec fn covers_poles(puzzle: Puzzle, shape: Shape) -> Bool {
   every knot in puzzle.marked { is_close(shape, puzzle.goal.shape, knot, pole_reach) }
 }
 
+pub spec fn solves(puzzle: Puzzle, start: Pitch, route: [Move]) -> Bool {
+  can_follow(start, route) and any end: Pitch {
+    leads_to(start, route, end) and covers_poles(puzzle, end.shape)
+  }
+}
+
 pub proof fn every_puzzle_is_solved_by_its_plan(puzzle: Puzzle) {
   claim not covers_poles(puzzle, puzzle.start.shape)
   claim puzzle.start.after(puzzle.plan) is some(end) and covers_poles(puzzle, end.shape)

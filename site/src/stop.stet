@@ -76,5 +76,8 @@ pub proof fn numbers_read_back(number: Int) {
 }
 
 expect Stop.parse("12", none)?.next(5) == some(:wild(1))
-expect [7, 2027_01_09, Int.max_value()].map(number => Stop.wild(number).next(5).number()) == [8, 5, 1]
+
+expect [7, 2027_01_09, Int.max_value()].map(number => Stop.wild(number).next(5).number())
+  == [8, 5, 1]
+
 expect Stop.parse(each("0", "13", "x", ""), "-1") is none

@@ -14,7 +14,7 @@ pub type Web {
   pub readonly ties: List<List<Size>>,
   pub readonly scale: Int,
   pub readonly pulls: List<List<Int>>,
-  drift: List<Int>,
+  pub readonly drift: List<Int>,
 }
   claim @scale > 0 and @pulls.size == @peg_count and @peg_count <= @ties.size
   claim every rope in @ropes { rope.from < @ties.size and rope.to < @ties.size }
@@ -132,11 +132,24 @@ fn moves_one_peg(places: [Int], peg_count: Size, peg: Int, scale: Int) -> Bool {
   true
 }
 
+// How far the first `count` pegs pull a point from the origin, times `scale`.
+pub spec fn pulled(web: Web, point: Int, pegs: [Int], count: Int) -> Int {
+  if count <= 0 { return 0 }
+  pulled(web, point, pegs, count - 1) + place(pegs, count - 1) * pull(web, count - 1, point)
+}
+
+pub spec fn pull(web: Web, peg: Int, point: Int) -> Int {
+  if 0 <= peg < web.pulls.size { place(web.pulls[peg], point) } else { 0 }
+}
+
 // Where every point settles, times `scale`, given where the pegs are and how far the wind pushes.
 pub fn Web.settle(self, pegs: [Int], wind: Int) -> List<Int> {
   require pegs.size == @peg_count
   claim is_balanced(@ties, @peg_count, result, wind * @scale)
   claim every peg in 0..@peg_count { result[peg] == pegs[peg] * @scale }
+  claim every point in 0..@ties.size {
+    result[point] == wind * @drift[point] + pulled(self, point, pegs, @peg_count)
+  }
 
   origin = List.filled(@ties.size, 0)
   var places = add_scaled(origin, @drift, wind)
@@ -146,6 +159,10 @@ pub fn Web.settle(self, pegs: [Int], wind: Int) -> List<Int> {
     invariant is_balanced(@ties, @peg_count, places, wind * @scale)
     invariant every other in 0..@peg_count {
       places[other] == if other < peg { pegs[other] * @scale } else { 0 }
+    }
+
+    invariant every point in 0..@ties.size {
+      places[point] == wind * @drift[point] + pulled(self, point, pegs, peg)
     }
 
     spec before = places
