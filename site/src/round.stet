@@ -1,9 +1,15 @@
 // One try at a puzzle.
 import ./field { Move }
-import ./pitch { Pitch, Refusal }
+import ./pitch { Pitch, Refusal, can_follow }
+import ./puzzle { leads_to }
 
 // `played` has the moves that led to `pitch`.
 pub type Round { pub readonly pitch: Pitch, pub readonly played: List<Move> }
+
+// The round's moves lead from `start` to its pitch.
+pub spec fn is_round_of(start: Pitch, round: Round) -> Bool {
+  can_follow(start, round.played) and leads_to(start, round.played, round.pitch)
+}
 
 pub fn Round.new(take pitch: Pitch) -> Round {
   claim result.pitch == old pitch and result.played == []
