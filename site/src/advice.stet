@@ -1,7 +1,7 @@
 // Finds a way on from wherever the player has got to.
 import ./advice_proofs {
-  are_routes, is_all_seen, is_explored, is_explored_or_waiting, none_solves, nothing_was_missed,
-  sees_one_move_further, sets_off, start_is_in_sight,
+  are_routes, is_all_seen, is_explored, none_solves, nothing_was_missed, sees_one_move_further,
+  sets_off, start_is_in_sight,
 }
 import ./field { Hole, Move }
 import ./par { par_route, shortest_win }
@@ -154,28 +154,22 @@ fn campers_route(puzzle: Puzzle, pitch: Pitch) -> List<Move>? {
   spec var moves = 0
   while not latest.is_empty() {
     invariant moves >= 0 and seen.has(pitch.pegs) and none_solves(puzzle, pitch, seen)
-    invariant is_all_seen(pitch, choices, moves, seen)
     invariant are_routes(pitch, choices, moves, latest)
-    invariant is_explored_or_waiting(pitch, choices, seen, latest)
+
+    // No route that's this short wins, so the next win that's found is a shortest.
+    invariant is_all_seen(pitch, choices, moves, seen)
 
     spec before = seen
     var further = List<(Pitch, List<Move>)>()
     for i, entry in latest {
-      invariant (every layout in before { seen.has(layout) }) and none_solves(puzzle, pitch, seen)
       invariant are_routes(pitch, choices, moves + 1, further)
       invariant every layout in seen {
         before.has(layout) or any waiting in further { waiting.0.pegs == layout }
       }
 
-      invariant every layout in before {
-        is_explored(pitch, layout, choices, seen)
-          or any j in i..latest.size { latest[j].0.pegs == layout }
-      }
-
       (from, route) = entry
       for at, move in choices {
         invariant (every layout in before { seen.has(layout) }) and none_solves(puzzle, pitch, seen)
-        invariant are_routes(pitch, choices, moves + 1, further)
         invariant every layout in seen {
           before.has(layout) or any waiting in further { waiting.0.pegs == layout }
         }

@@ -29,7 +29,6 @@ pub proof fn hints_take_no_longer(puzzle: Puzzle, rounds: [Round], route: [Move]
   decreases rounds.size
 
   if rounds.size == 1 { return }
-  prove follows_hint(puzzle, rounds[0], rounds[1])
   prove every best: List<Move> {
     if is_best_in_sight(puzzle, rounds[0].pitch, best) and best.first() == rounds[1].played.last() {
       rounds.size - 1 <= best.size
@@ -78,15 +77,11 @@ pub proof fn hints_bring_a_win_in_sight(puzzle: Puzzle, rounds: [Round], at: Siz
 pub proof fn start_is_in_sight(puzzle: Puzzle, pitch: Pitch) {
   require is_same_canopy(pitch, puzzle.start)
   claim if pitch.pegs == puzzle.start.pegs { is_in_sight(puzzle, pitch, puzzle.plan) }
-
-  prove leads_to(puzzle.start, puzzle.plan, puzzle.goal) and covers_poles(puzzle, puzzle.goal.shape)
 }
 
 proof fn rest_is_in_sight(puzzle: Puzzle, pitch: Pitch, route: [Move], next: Pitch) {
   require route.size > 0 and is_in_sight(puzzle, pitch, route) and leads_to(pitch, [route[0]], next)
   claim is_in_sight(puzzle, next, route[1..])
-
-  prove route[..1] == [route[0]]
 
   splits_at_first_move(pitch, route, next)
 }
@@ -153,17 +148,6 @@ pub spec fn is_explored(
   }
 }
 
-pub spec fn is_explored_or_waiting(
-  start: Pitch,
-  choices: [Move],
-  seen: Set<List<Hole>>,
-  waiting: [(Pitch, List<Move>)],
-) -> Bool {
-  every layout in seen {
-    is_explored(start, layout, choices, seen) or any entry in waiting { entry.0.pegs == layout }
-  }
-}
-
 pub proof fn sees_one_move_further(
   start: Pitch,
   choices: [Move],
@@ -181,11 +165,6 @@ pub proof fn sees_one_move_further(
         and can_follow(start, route)
         and (every move in route { choices.has(move) }) {
       seen.has(layout_after(start.pegs, route))
-    }
-  } by {
-    if route.size > 0 {
-      prove can_follow(start, route[..route.size - 1])
-      prove before.has(layout_after(start.pegs, route[..route.size - 1]))
     }
   }
 }

@@ -6,7 +6,6 @@ import ./par_proofs {
 import ./pitch { Pitch, can_follow, layout_after }
 import ./puzzle { Puzzle, leads_to, solves }
 import ./wins { differences, winning_layouts }
-import ./wins_proofs { changes }
 
 pub fn par_of(puzzle: Puzzle) -> Int {
   // Par can always be made, and can never be beaten.
@@ -34,10 +33,6 @@ pub fn shortest_win(puzzle: Puzzle, pitch: Pitch, limit: Int) -> List<Move>? {
   }
 
   for moves in 0..=limit {
-    invariant every route: List<Move> {
-      if solves(puzzle, pitch, route) { route.size >= moves }
-    }
-
     layouts = winning_layouts(puzzle, pitch.pegs, moves)
     proof none_is_missed(puzzle, pitch, layouts, moves)
     if route_to(layouts, pitch, moves) is some(route) { return route }
@@ -62,10 +57,6 @@ fn route_to(layouts: [List<Hole>], pitch: Pitch, moves: Int) -> List<Move>? {
 
   if layouts.has(pitch.pegs) { return some([]) }
   for peg in 0..pitch.pegs.size {
-    invariant every route: List<Move> {
-      if can_reach_within(layouts, pitch, route, moves) { route.size > 0 and route[0].peg >= peg }
-    }
-
     for at in 0..columns * rows {
       invariant every route: List<Move> {
         if can_reach_within(layouts, pitch, route, moves) {

@@ -19,33 +19,11 @@ pub spec fn can_reach_within(
   route.size <= moves and can_follow(start, route) and layouts.has(layout_after(start.pegs, route))
 }
 
-proof fn changes_one_peg(a: [Hole], b: [Hole], move: Move, count: Int) {
-  require move.peg < a.size and count <= a.size
-  claim changes(a.with_item_at(move.peg, move.to), b, count)
-    <= changes(a, b, count) + if move.peg < count { 1 } else { 0 }
-
-  if count > 0 { changes_one_peg(a, b, move, count - 1) }
-}
-
-proof fn changes_nothing(pegs: [Hole], count: Int) {
-  require count <= pegs.size
-  claim changes(pegs, pegs, count) == 0
-
-  if count > 0 { changes_nothing(pegs, count - 1) }
-}
-
 // A route moves no more pegs than it has moves.
 proof fn changes_few(pegs: [Hole], route: [Move]) {
   claim changes(layout_after(pegs, route), pegs, pegs.size) <= route.size
 
-  if route.last() is some(last) {
-    changes_few(pegs, route[..route.size - 1])
-    if last.peg < pegs.size {
-      changes_one_peg(layout_after(pegs, route[..route.size - 1]), pegs, last, pegs.size)
-    }
-  } else {
-    changes_nothing(pegs, pegs.size)
-  }
+  if route.size > 0 { changes_few(pegs, route[..route.size - 1]) }
 }
 
 proof fn after_first_move(pegs: [Hole], route: [Move]) {
@@ -61,11 +39,8 @@ pub proof fn splits_at_first_move(start: Pitch, route: [Move], next: Pitch) {
   claim layout_after(start.pegs, route) == layout_after(next.pegs, route[1..])
   claim can_follow(start, route) == can_follow(next, route[1..])
 
-  after_first_move(start.pegs, route)
   prove every i in 0..route.size {
     layout_after(start.pegs, route[..i + 1]) == layout_after(next.pegs, route[1..][..i])
-  } by {
-    after_first_move(start.pegs, route[..i + 1])
   }
 }
 

@@ -161,10 +161,6 @@ pub fn Web.settle(self, pegs: [Int], wind: Int) -> List<Int> {
       places[other] == if other < peg { pegs[other] * @scale } else { 0 }
     }
 
-    invariant every point in 0..@ties.size {
-      places[point] == wind * @drift[point] + pulled(self, point, pegs, peg)
-    }
-
     spec before = places
     places = add_scaled(places, @pulls[peg], pegs[peg])
     proof balance_adds_up(

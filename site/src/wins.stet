@@ -3,11 +3,11 @@
 // East-west and north-south balance separately, and a knot follows a fixed share of each peg's
 // movement. So the pegs are placed along each axis alone, one at a time, and a placing is dropped
 // as soon as the pegs that are left can't bring some marked knot to its pole.
-import ./field { Column, Hole, Row, columns, rows }
+import ./field { Hole, columns, rows }
 import ./pitch { Pitch, has_one_shape, is_same_canopy }
 import ./puzzle { Puzzle, covers_poles, pole_reach }
 import ./wins_proofs {
-  changes, is_near, is_placing, offset, fewer_in_a_prefix, wins_along_each_axis, is_candidate,
+  changes, fewer_in_a_prefix, is_candidate, is_near, is_placing, offset, wins_along_each_axis,
 }
 
 // Every layout that can stand, solves the puzzle, and differs from `from` in at most `moves` pegs.
@@ -82,8 +82,6 @@ pub fn differences<T: Equal>(pegs: [T], other: [T]) -> Int {
 
   var count = 0
   for peg, place in pegs {
-    invariant count == changes(pegs, other, peg)
-
     if place != other[peg] { count += 1 }
   }
 
@@ -108,7 +106,6 @@ fn placings(puzzle: Puzzle, from: [Int], goal: [Int], extent: Int, moves: Int) -
 
     var longer = List<List<Int>>()
     for at, placed in found {
-      invariant every places in longer { places.size == peg + 1 }
       invariant every places: List<Int> {
         if is_candidate(puzzle, places, from, goal, extent, moves)
             and found[..at].has(places[..peg]) {
@@ -117,7 +114,6 @@ fn placings(puzzle: Puzzle, from: [Int], goal: [Int], extent: Int, moves: Int) -
       }
 
       for place in 0..extent {
-        invariant every places in longer { places.size == peg + 1 }
         invariant every places: List<Int> {
           if is_candidate(puzzle, places, from, goal, extent, moves)
               and (found[..at].has(places[..peg])

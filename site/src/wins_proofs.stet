@@ -59,14 +59,6 @@ pub proof fn fewer_in_a_prefix(places: [Int], prefix: [Int], from: [Int], count:
   }
 }
 
-proof fn fewer_along_an_axis(a: [Hole], b: [Hole], count: Int) {
-  require count <= a.size and count <= b.size
-  claim changes(columns_of(a), columns_of(b), count) <= changes(a, b, count)
-  claim changes(rows_of(a), rows_of(b), count) <= changes(a, b, count)
-
-  if count > 0 { fewer_along_an_axis(a, b, count - 1) }
-}
-
 proof fn offset_is_difference(
   web: Web,
   knot: Int,
@@ -140,7 +132,6 @@ pub proof fn wins_along_each_axis(puzzle: Puzzle, end: Pitch, from: [Hole], move
     moves,
   )
 
-  fewer_along_an_axis(end.pegs, from, from.size)
   prove every knot in puzzle.marked {
     is_near(puzzle, knot, columns_of(end.pegs), columns_of(puzzle.goal.pegs))
       and is_near(puzzle, knot, rows_of(end.pegs), rows_of(puzzle.goal.pegs))
