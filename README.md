@@ -10,13 +10,6 @@ There's a trail of twelve campsites, a new wild one each day, and as many random
 
 The page is HTML and SVG, written in Stet. Stet's pages are experimental, and this one has been tried only in Chromium.
 
-## Questions for the owner
-
-The brief doesn't settle these, so each is left as it was built.
-
-- **Should a half-played puzzle be kept?** A reload, Back, or a visit to another campsite loses its moves without warning, and a win in the wild isn't kept either. The browser could keep the latest round at each campsite.
-- **Should the address always name the campsite?** The bare address opens each player's first unsolved one, so a friend who's sent it may see another puzzle. The campsite's own address appears once it's chosen on the trail. Filling that in at once would mend this, but a bookmark would then no longer resume the trail.
-
 ## Choices that the brief left open
 
 - Holes are one pace apart, on a field of 11 by 9. Each campsite's wind is steady.
@@ -30,7 +23,9 @@ The brief doesn't settle these, so each is left as it was built.
 - A knot's label goes above the knot. If that would touch its pole's ring or leave the board, it goes below, or just beyond the ring.
 - In a window that's wider than it's tall, and at most 480 pixels high, the status line and the buttons go beside the board.
 - Mute stops new sounds. One that has begun plays out, which takes under two seconds.
-- The browser keeps your best result at each campsite on the trail. It doesn't keep a puzzle that's half played, or results in the wild. A stored best that's below par counts as no result, and the next win there replaces it.
+- A half-played puzzle is lost on leaving it, by a reload, Back or a visit to another campsite, since a round is only a few moves.
+- The bare address opens the player's first unsolved campsite, so that a bookmark resumes the trail. A campsite's own address appears once it's chosen.
+- The browser keeps your best result at each campsite on the trail, but not in the wild. A stored best that's below par counts as no result, and the next win there replaces it.
 
 ## The rules, and what's proved
 
@@ -48,11 +43,13 @@ The rules use exact fractions, so rounding never decides one. These are proved f
 | Every puzzle's poles come from the layout that its plan reaches, and each move on the way is allowed. No puzzle starts solved. | `Puzzle`, `Pitch.after` |
 | A puzzle is solved just when each marked knot is within a fifth of a pace of its pole. | `Puzzle.is_solved_by`, `Puzzle.is_over_pole` |
 | Lengths and distances are rounded up to a tenth, and are past a limit just when the rule says so. If any rope is overstrained, so is the one that's picked as tightest. | shape.stet |
-| A hint is an allowed move, after which the puzzle can still be solved. There's always one at the start, and wherever an unsolved puzzle can be finished using only holes that the camper had each peg in. | `suggest` in advice.stet |
+| Par can always be made, and can never be beaten, using any holes. | `par_of` in par.stet |
+| Every unsolved position that a round's moves have reached has a hint. It moves a peg to another hole, and is never refused. | `suggest` in advice.stet |
+| Following hints wins from anywhere. It takes par from the start, and the fewest moves wherever one or two can win. | `suggest`, and the three `hints_` lemmas in advice_proofs.stet |
 | Stars go by par as above, and fewer moves never earn fewer. | `stars_for` in puzzle.stet |
-| A result is recorded only for a round that's won. Adding it to the logbook keeps the better result, and leaves other campsites' alone. | `record` and `Logbook.note` in logbook.stet, and app.stet |
+| A result is recorded only for a round that's won. A stored best counts just when it's no shorter than the campsite's plan. Adding a result keeps the better of those that count, and leaves other campsites' alone. | `record`, `Logbook.best_at` and `Logbook.note` in logbook.stet, and app.stet |
 | No note is sent to the speaker while Mute is on. | app.stet |
-| A number that's accepted from an address, and the next site after it, always name a campsite that exists. | stop.stet |
+| A number that's accepted from an address, and the next site after it, always name a campsite that exists. The next site is never a night's campsite. | stop.stet |
 
 The proofs stop here:
 
@@ -60,7 +57,7 @@ The proofs stop here:
 - The elimination that solves a web's equations isn't proved. Its answer is checked each time that a web is tied, and it's proved that a well-tied web is refused only if that answer is wrong or missing.
 - A wild campsite keeps the rules because each one is checked as it's made, and thrown away if it doesn't.
 - They end at the values that the page is given, and don't cover what it draws or which move a gesture makes. Those about recording a result and about Mute cover every handler, and rest on Stet's experimental model of a page.
-- Any move can be taken back, so any allowed move would meet the claim about hints. That a hint brings a win closer is only tested.
+- Winning by hints is proved in two parts: within as many hints as the round had moves, a win through the camper's holes or in two moves comes in sight, and from there each hint shortens it.
 - That a result is saved under the right campsite, with the number of moves that were played, is only tested.
 
 ## What's only tested
@@ -68,11 +65,12 @@ The proofs stop here:
 - The elimination gets the right answer, for every web of five points with single ropes, for random larger ones, and for every campsite.
 - Every campsite on the trail makes a puzzle, and every web on the trail or in the wild is small enough not to overflow.
 - Shapes, refusals, poles and wins match a slow model that reads each campsite as it's written (model.tests), on the trail and in the wild.
-- Each campsite can be played in par, and in no fewer moves, by an exhaustive search in par.tests.
+- On the trail, each plan is as short as par, which the logbook relies on. A second search in par.tests agrees with par there and at over a hundred wild campsites.
 - The search for a wild campsite ends. What each address opens never changes: stop.tests pins the trail and a thousand wild numbers. Wild campsites are made from kits.stet and patterns.stet, so the trail can grow without changing them.
-- Hints take the shortest way through the camper's holes, so following them does finish the puzzle.
-- The round, the puzzle and the campsite that the page holds belong together, which game.stet checks after each event of every page test.
-- All that the page shows and does: the drawing, the marking of ropes, the gauges, dragging, touch, keys, undo, stars and saving. game.tests compares the ropes, knots, poles, lit holes and gauges with the model through random play. The wobble after a move is only for show, and is tested to end on the exact shape.
+- The searches for par and for a hint end, and following hints never comes back to a layout. Their speed was only measured by hand.
+- "Next site" opens the next number, or after eight digits one below 100,000.
+- The round, its list of moves, the puzzle and the campsite that the page holds belong together, which game.stet checks after each event of every page test.
+- All that the page shows and does: the drawing, the marking of ropes, the gauges, the labels, the layout on a phone, dragging, touch, keys, undo, stars and saving. game.tests compares the ropes, knots, poles, lit holes and gauges with the model through random play. The wobble after a move is only for show, and is tested to end on the exact shape.
 - A move, a refusal and a win each send their notes to the speaker. No test listens to what the browser makes of them.
 
     stet prove --thorough
@@ -82,8 +80,9 @@ The proofs stop here:
 
 | Part | Files in site/src |
 |-|-|
-| Rules | field, balance, balance_proofs, equations, web, shape, pitch, puzzle, round, wins, par |
-| Campsites | patterns, campsite, trail, kits, wild, stop, advice, advice_proofs |
+| Rules | field, balance, balance_proofs, equations, web, shape, pitch, puzzle, round |
+| Par and hints | wins, wins_proofs, par, par_proofs, advice, advice_proofs |
+| Campsites | patterns, campsite, trail, kits, wild, stop |
 | Geometry and wording | point, cloth, springs, marks, words |
 | State | game, hand, commands, logbook, sound |
 | The board | board, meadow, weather, picnic, canopy, rigging, pegs, guides |
