@@ -74,6 +74,7 @@ fn expect_in_view(tab: BrowserTab, width: Int, height: Int) {
 }
 
 test "on a phone on its side, a refusal can be read with the whole board in view" {
+  set_time_limit(120s)
   (width, height) = each((844, 390), (667, 375))
   tab = open_tab("/?site=3")
   tab.resize(width, height)

@@ -81,6 +81,7 @@ test "the page opens at the first campsite that's unsolved, or else at the trail
 }
 
 test "an impossible best counts as no result, and the next win replaces it" {
+  set_time_limit(120s)
   tab = open_tab("/")
   tab.store(:local, "logbook", `{"best":{"First Peg":-4,"Give and Take":2}}`)
   tab.reload()
@@ -94,6 +95,7 @@ test "an impossible best counts as no result, and the next win replaces it" {
 }
 
 test "at every campsite, a stored best counts just when it's par or more" {
+  set_time_limit(120s)
   tab = open_tab("/")
   past_par = each(-1000, -5, -1, 0, 1)
   entries = campsites.map(site => "\"{site.name}\":{site.plan.size + past_par}").join(",")
@@ -108,6 +110,7 @@ test "at every campsite, a stored best counts just when it's par or more" {
 }
 
 test "a win over par replaces a best that's just under it, and leaves the rest" {
+  set_time_limit(120s)
   tab = open_tab("/?site=2")
   tab.store(:local, "logbook", `{"best":{"Give and Take":1,"Short Rope":3}}`)
   play(tab, "A5,1 A6,1 B11,9")

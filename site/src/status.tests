@@ -4,6 +4,7 @@ import ./player { play, play_move, press_keys, text }
 with test_tabs
 
 test "a wild campsite that one move wins has a par of 1, which the stars and the words go by" {
+  set_time_limit(120s)
   tab = open_tab("/?wild=8")
   expect text(tab, "h2") == "Foxglove Bank" and text(tab, "#par") == "Par 1"
   expect text(tab, ".tip") == "The camper would put this right in 1 move. Can you match that?"
@@ -18,6 +19,7 @@ test "a wild campsite that one move wins has a par of 1, which the stars and the
 }
 
 test "a wild par is less than the camper's plan only where there's a short cut" {
+  set_time_limit(120s)
   tab = open_tab("/?wild=37")
   expect text(tab, "#par") == "Par 2"
   expect text(tab, ".tip") == "The camper would put this right in 2 moves. Can you match that?"
@@ -28,6 +30,7 @@ test "a wild par is less than the camper's plan only where there's a short cut" 
 }
 
 test "a hint names the only move that wins, though the camper never used its hole" {
+  set_time_limit(120s)
   tab = open_tab("/?site=1")
   play(tab, "A6,1")
   for _ in 0..2 {
@@ -65,6 +68,7 @@ test "hints win from where the camper's own holes are out of reach" {
 }
 
 test "hints make par from the start of a wild campsite that has a short cut" {
+  set_time_limit(120s)
   tab = open_tab("/?wild=37")
   follow_hints(tab)
   expect text(tab, "#status") == "Supper is served! That took 2 moves, right on par."

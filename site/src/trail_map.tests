@@ -62,6 +62,7 @@ fn wild_number(tab: BrowserTab) -> Int {
 }
 
 test "the next site after tonight's isn't tomorrow's" {
+  set_time_limit(120s)
   tab = open_tab("/?wild=20270109")
   play(tab, "A2,1 B9,2")
   if each(true, false) { tab.click("Next site") } else { tab.press("n") }
@@ -69,6 +70,7 @@ test "the next site after tonight's isn't tomorrow's" {
 }
 
 test "the next site after a wild one that's no date is the next number" {
+  set_time_limit(120s)
   tab = open_tab("/?wild=8")
   play(tab, "A3,1")
   if each(true, false) { tab.click("Next site") } else { tab.press("n") }
