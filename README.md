@@ -4,11 +4,28 @@ A puzzle of elastic ropes. Move a peg, and every knot finds a new balance. Bring
 
     stet run --watch    # Serves the page, and prints its address.
 
-Drag a peg to another hole, or tap the peg and then the hole. From the keyboard, Tab to a peg, carry it with the arrow keys and press Enter. While you hold a peg, the holes that it may go to are lit, and the canopy shows the shape that it would take. Undo and hints are free.
+Drag a peg to another hole, or tap the peg and then the hole. From the keyboard, Tab to a peg, carry it with the arrow keys and press Enter. While you hold a peg, the holes that it may go to are lit, and the canopy shows the shape that it would take. Undo is free, and so are hints, except on a hike.
 
-There's a trail of twelve campsites, a new wild one each day, and as many random ones as you like. Each has an address that you can send to a friend.
+There's a trail of twelve campsites, 9,999 hikes of four, a new wild one each day, and as many random ones as you like. Each has an address that you can send to a friend.
 
 The page is HTML and SVG, written in Stet. Stet's pages are experimental, and this one has been tried only in Chromium.
+
+## Hikes
+
+A hike's four legs climb, and each says what it promises under its name. Wins through any holes count.
+
+1. Par 2.
+2. Par 3.
+3. Par 4, and for every win in par, some other order of the same moves is refused or doesn't win.
+4. Par 5, and every win in par moves some peg twice.
+
+- `?hike=7&leg=3` is the same campsite for everyone, for good, and no leg is locked. A bad hike number is ignored, and a good `site` or `wild` comes first.
+- With a missing or bad leg, the address opens the hike's first leg that's not yet won, or else leg 1. That's decided on arriving, even by Back, and the address stays as it is, so that a bookmark resumes the hike.
+- "Go hiking" opens the lowest unfinished hike in the same way, or else hike 1. A hike is finished when all four legs are won.
+- "Next site" opens the next leg, and then leg 1 of the next hike. Hike 1 follows hike 9,999 and The Big Top.
+- The browser keeps each leg's fewest moves and most stars. They don't count toward the trail's 36.
+- A hint costs a leg its third star. The first request only warns, and a move, Undo, Redo, Restart or leaving withdraws that offer. Lifting a peg doesn't, and nor does a refusal, since neither is a move.
+- The second request names the peg, and marks the leg as helped for good. A win there earns two stars at most, and its verdict says "with a hint". A leg that already has three stars gives hints freely, and is never marked.
 
 ## Choices that the brief left open
 
@@ -18,14 +35,15 @@ The page is HTML and SVG, written in Stet. Stet's pages are experimental, and th
 - Ropes may cross, and pegs may go under the cloth or the blanket.
 - Par is the fewest moves that can win, using any holes, and may be 1. Par earns three stars, up to twice par earns two, and finishing earns one.
 - Wherever one or two moves can win, a hint begins a shortest win. Further out, it begins the shortest one that uses only the camper's holes, which from the start takes par. If there's none, it goes back to the round's earliest layout that's one move away, and that counts as a move.
-- A held peg follows only the pointer or keys that are carrying it, until there's a fresh press on the board. A shortcut that's held down runs once, apart from Undo and Redo.
-- "Next site" opens the next number. After a wild campsite with eight digits, which may be a night's, it opens a random one.
+- A refused move's hole is marked for as long as the refusal shows.
+- A held peg follows only the pointer or keys that are carrying it, until there's a fresh press on the board. Tab puts it back, at no cost. A shortcut that's held down runs once, apart from Undo and Redo.
+- In the wild, "Next site" opens the next number. After a wild campsite with eight digits, which may be a night's, it opens a random one.
 - A knot's label goes above the knot. If that would touch its pole's ring or leave the board, it goes below, or just beyond the ring.
 - In a window that's wider than it's tall, and at most 480 pixels high, the status line and the buttons go beside the board.
 - Mute stops new sounds. One that has begun plays out, which takes under two seconds.
 - A half-played puzzle is lost on leaving it, by a reload, Back or a visit to another campsite, since a round is only a few moves.
 - The bare address opens the player's first unsolved campsite, so that a bookmark resumes the trail. A campsite's own address appears once it's chosen.
-- The browser keeps your best result at each campsite on the trail, but not in the wild. A stored best that's below par counts as no result, and the next win there replaces it.
+- The browser keeps your best result at each campsite on the trail or a hike, but not in the wild. A stored result that's damaged or below par counts as none, and the next win there replaces it. It costs no other result, and a helped leg keeps its mark though its best is damaged.
 
 ## The rules, and what's proved
 
