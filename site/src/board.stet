@@ -2,7 +2,7 @@
 import ./canopy { Canopy, FairyLights }
 import ./field { Hole }
 import ./game
-import ./guides { Bearings, HintRings, OpenHoles, Shares }
+import ./guides { Bearings, HintRings, OpenHoles, RefusedHole, Shares }
 import ./hand
 import ./meadow { Meadow }
 import ./pegs { Pegs }
@@ -70,6 +70,7 @@ view Layers(points: [Point]) {
   <Knots points={points}/>
   if game.hint is some(move) { <HintRings move={move}/> }
   <Pegs points={points}/>
+  if game.refused is some(move) { <RefusedHole hole={move.to}/> }
   if hand.held is some(move) { <Shares peg={move.peg} points={points}/> }
 }
 

@@ -5,6 +5,8 @@
 .share rect { fill: #131c2bee }
 .share text { font: 600 15px var(--font-sans); text-anchor: middle }
 
+#refused-hole { fill: none; stroke: var(--alarm); stroke-width: 4; stroke-linecap: round; filter: drop-shadow(0 0 2px var(--night)); pointer-events: none }
+
 .hint { fill: none; stroke: white; stroke-width: 3; filter: drop-shadow(0 0 3px var(--night)) }
 .hint path { stroke-dasharray: 8 6 }
 

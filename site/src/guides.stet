@@ -1,5 +1,5 @@
 // Marks on the ground that help the player to choose a hole.
-import ./field { Move, all_holes }
+import ./field { Hole, Move, all_holes }
 import ./game
 import ./marks { Mark }
 import ./point { Point, board_height, board_width, point_of, points_of }
@@ -18,6 +18,15 @@ pub view OpenHoles(peg: Size) {
   for i, hole in @open key i {
     <circle class="open-hole" transform="translate({point_of(hole).svg()})" r="6"/>
   }
+}
+
+// Crosses out the hole that a peg was refused. The mark is hollow, since a peg or a knot may be
+// there.
+pub view RefusedHole(hole: Hole) {
+  <g id="refused-hole" transform="translate({point_of(hole).svg()})">
+    <circle r="23"/>
+    <path d="M-22 -22 l12 12 M22 -22 l-12 12 M-22 22 l12 -12 M22 22 l-12 -12"/>
+  </g>
 }
 
 // A dotted line from each marked knot to its pole.

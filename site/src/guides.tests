@@ -1,5 +1,5 @@
 import test_tabs { BrowserTab, css, open_tab }
-import ./player { carry, text }
+import ./player { carry, click_hole, is_peg_in, play, resting_place, text }
 
 fn expect_clear_labels(tab: BrowserTab) {
   board = tab.bounding_box(css("#board"))
@@ -53,4 +53,27 @@ test "wherever a knot and its pole are, even off the board, the label has a clea
       }
     }
   }
+}
+
+test "a refused hole is marked along with its ropes, until a peg is picked up" with test_tabs {
+  tab = open_tab("/?site=3")
+  carry(tab, (4, 1), (1, 0))
+  expect tab.count(css("#refused-hole")) == 0
+  tab.pointer_up()
+  expect text(tab, "#status").starts_with("Refused.") and is_peg_in(tab, "A", (4, 1))
+  expect resting_place(tab, "#refused-hole") == "(120.0 60.0)"
+  expect tab.count(css(".overstrained")) == 2
+  click_hole(tab, (9, 8))
+  expect tab.count(css("#refused-hole")) == 0
+}
+
+test "a taken hole is marked too, for just as long as its refusal shows" with test_tabs {
+  set_time_limit(120s)
+  tab = open_tab("/")
+  play(tab, "A3,2 A6,2")
+  expect resting_place(tab, "#refused-hole") == "(360.0 120.0)"
+  button = each("Mute", "Undo", "Restart", "Hint", "Random site")
+  tab.click(button)
+  expect text(tab, "#status").starts_with("Refused.") == (button == "Mute")
+  expect tab.count(css("#refused-hole")) == if button == "Mute" { 1 } else { 0 }
 }
