@@ -90,6 +90,30 @@ test "the keyboard can solve a puzzle, and then the pegs stay put" {
   expect is_peg_in(tab, "B", (9, 1))
 }
 
+test "Tab puts a held peg back at no cost, and the focus moves on" {
+  set_time_limit(120s)
+  tab = open_tab("/?site=3")
+  if each(true, false) { tab.focus(css("#peg-1")) } else { click_hole(tab, (10, 2)) }
+  tab.press("left")
+  expect text(tab, ".peg[aria-pressed=true]") == "B" and tab.count(css(".open-hole")) > 0
+  (key, neighbor) = each(("tab", "#peg-2"), ("shift+tab", "#peg-0"))
+  tab.press(key)
+  expect tab.is_focused(css(neighbor)) and text(tab, ".peg[aria-pressed=true]") == ""
+  expect is_peg_in(tab, "B", (10, 2)) and resting_place(tab, "#peg-1") == "(660.0 180.0)"
+  expect tab.count(css(".open-hole")) == 0 and text(tab, "#moves") == "0"
+}
+
+test "a peg that's taken up after a refusal goes back at Tab, and nothing stays marked" {
+  set_time_limit(120s)
+  tab = open_tab("/?site=3")
+  drag(tab, (4, 1), (1, 0))
+  press_keys(tab, "shift+tab tab left")
+  expect text(tab, "#status").starts_with("Peg A is over column 4, row 2.")
+  tab.press("tab")
+  expect is_peg_in(tab, "A", (4, 1)) and resting_place(tab, "#peg-0") == "(300.0 120.0)"
+  expect tab.count(css(".open-hole, #refused-hole")) == 0 and text(tab, "#moves") == "0"
+}
+
 test "a held peg shows how much of its movement the marked knot follows" {
   // The middle knot follows a quarter of any peg's way, and the sun knot is halfway from it to B.
   tab = open_tab("/")

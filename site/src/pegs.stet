@@ -41,6 +41,7 @@ table arrow_step(key: Str) -> (Int, Int)? {
 }
 
 fn steer(peg: Size, event: KeyEvent) {
+  if event.key == "Tab" { return hand.put_back() }
   if event.alt or event.ctrl or event.meta { return }
   if arrow_step(event.key) is some((east, south)) {
     event.prevent_default()
