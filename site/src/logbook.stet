@@ -4,12 +4,24 @@ import storage
 import ./campsite { Campsite }
 import ./puzzle { Puzzle, covers_poles, stars_for }
 import ./round { Round }
+import ./salvage { members }
 import ./stop { Stop }
 import ./trail { campsites }
 
 // The fewest moves that each campsite on the trail has taken, by its name.
 data Logbook { best: Map<Text, Int> = Map() }
 Logbook is Json
+
+// Leaves out any best that isn't a whole number.
+fn read_logbook(text: Str) -> Logbook? {
+  if json.try_decode<Logbook>(text) is some(whole) { return whole }
+  var logbook = Logbook {}
+  for name, value in members(try members(text).get("best")) {
+    logbook.best[name] = json.try_decode<Int>(value) else continue
+  }
+
+  logbook
+}
 
 // On the trail, each plan is as short as any win can be.
 fn par_at(site: Campsite) -> Int { site.plan.size }
@@ -39,7 +51,7 @@ fn Logbook.note(edit self, site: Campsite, moves: Int) {
   @best[site.name] = min(moves, @best_at(site) else moves)
 }
 
-live saved = storage.slot("logbook", Logbook {})
+live saved = storage.slot("logbook", Logbook {}, from_text: read_logbook)
 
 pub live total_stars = campsites.sum(site => stars_at(site))
 

@@ -1,5 +1,5 @@
 import test_tabs { css, open_tab }
-import ./player { drag, play, play_plan, text }
+import ./player { drag, play, play_plan, press_keys, text }
 import ./wild { wild_campsite }
 
 with test_tabs
@@ -92,6 +92,20 @@ test "an impossible best counts as no result, and the next win replaces it" {
   tab.visit("/?site=1")
   tab.reload()
   expect text(tab, "#par") == "Best 1 · Par 1" and text(tab, "#total") == "6 of 36 stars"
+}
+
+test "a damaged best counts as no result, and costs no other" {
+  set_time_limit(120s)
+  damage = each("1.5", `"1"`, "null", "[1]", "1e999")
+  tab = open_tab("/")
+  tab.store(:local, "logbook", "\{\"best\":\{\"First Peg\":{damage},\"Give and Take\":2}}")
+  tab.reload()
+  expect text(tab, "h2") == "First Peg" and text(tab, "#par") == "Par 1"
+  expect text(tab, "#total") == "3 of 36 stars"
+  tab.focus(css("#peg-1"))
+  press_keys(tab, "right right right right enter")
+  expect text(tab, "#total") == "6 of 36 stars"
+  expect tab.stored(:local, "logbook") == `{"best":{"Give and Take":2,"First Peg":1}}`
 }
 
 test "at every campsite, a stored best counts just when it's par or more" {
