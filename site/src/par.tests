@@ -32,7 +32,7 @@ fn near_placings(puzzle: Puzzle, goal: [Int], extent: Int, placed: [Int]) -> Lis
   found
 }
 
-fn solving_layouts(puzzle: Puzzle) -> List<List<Hole>> {
+pub fn solving_layouts(puzzle: Puzzle) -> List<List<Hole>> {
   all_ys = near_placings(puzzle, puzzle.goal.pegs.map(hole => Int(hole.y)), rows, [])
   var layouts = List<List<Hole>>()
   for xs in near_placings(puzzle, puzzle.goal.pegs.map(hole => Int(hole.x)), columns, []) {
@@ -46,7 +46,7 @@ fn solving_layouts(puzzle: Puzzle) -> List<List<Hole>> {
   layouts
 }
 
-fn pegs_left_to_move(pitch: Pitch, move: Move, layout: [Hole]) -> Int {
+pub fn pegs_left_to_move(pitch: Pitch, move: Move, layout: [Hole]) -> Int {
   var count = 0
   for peg, hole in pitch.pegs {
     if layout[peg] != (if peg == move.peg { move.to } else { hole }) { count += 1 }
@@ -55,7 +55,7 @@ fn pegs_left_to_move(pitch: Pitch, move: Move, layout: [Hole]) -> Int {
   count
 }
 
-fn can_reach(pitch: Pitch, layouts: [List<Hole>], moves: Int) -> Bool {
+pub fn can_reach(pitch: Pitch, layouts: [List<Hole>], moves: Int) -> Bool {
   if layouts.has(pitch.pegs) { return true }
   for peg in 0..pitch.pegs.size {
     for to in all_holes {
