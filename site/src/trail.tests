@@ -1,11 +1,13 @@
 import ./field { columns, rows }
-import ./kits { kits }
+import ./kits { Kit, kits, leg_kits }
 import ./marks { Mark }
 import ./web { Web }
 
-// Every web on the trail or in the wild, with the strongest wind that it can meet.
+const all_kits: List<Kit> = kits + leg_kits.flat_map(choices => choices)
+
+// Every web on the trail, on a hike or in the wild, with the strongest wind that it can meet.
 fn each_web() -> (Web, Int) {
-  if each(true, false) { return (kits[each(0..kits.size)].web(), 2) }
+  if each(true, false) { return (all_kits[each(0..all_kits.size)].web(), 2) }
   site = campsites[each(0..campsites.size)]
   web = (site.pitch() else panic("it keeps the rules")).web
   (web, max(2, max(site.wind.x.abs(), site.wind.y.abs())))
@@ -39,5 +41,5 @@ test "no layout or wind puts a knot so far away" {
 test "each campsite has a name of its own to save its result under, and an emblem for each mark" {
   expect Set.of(campsites.map(site => site.name)).size == campsites.size
   expect campsites.all(site => Set.of(site.marked).size == site.marked.size <= Mark.all.size)
-  expect kits.all(kit => kit.marks <= Mark.all.size)
+  expect all_kits.all(kit => kit.marks <= Mark.all.size)
 }

@@ -1,11 +1,15 @@
 // Makes up a campsite from a number. It pitches a neat canopy, and then spoils it by moves that
 // are allowed. Any such move can be taken back, so those moves in reverse are the plan.
+//
+// Hikes are made with the public functions here too, so a change to one would change their
+// addresses.
 import random { Rng }
 import ./campsite { Campsite }
 import ./field { Hole, Move, Wind, all_holes }
-import ./kits { kits }
+import ./kits { Kit, kits }
 import ./pitch { Pitch }
 import ./puzzle { Puzzle }
+import ./web { Web }
 
 const first_names = [
   "Badger", "Bramble", "Clover", "Cricket", "Foxglove", "Heron", "Otter", "Thistle", "Willow",
@@ -25,17 +29,20 @@ pub fn wild_campsite(number: Int) -> Campsite {
 }
 
 // No knot starts almost over its pole, and the canopy isn't bunched up.
-fn is_inviting(puzzle: Puzzle) -> Bool {
+pub fn is_inviting(puzzle: Puzzle) -> Bool {
   shape = puzzle.start.shape
   puzzle.marked.all(knot => shape.distance(puzzle.goal.shape, knot) > 6)
-    and puzzle.start.web.ropes.all(rope => shape.length(rope) > 12)
+    and is_spread_out(puzzle.start)
+}
+
+pub fn is_spread_out(pitch: Pitch) -> Bool {
+  pitch.web.ropes.all(rope => pitch.shape.length(rope) > 12)
 }
 
 fn propose(edit rng: Rng) -> Campsite? {
   kit = kits[rng.below(kits.size)]
-  wind = Wind { x: between(edit rng, -2, 2), y: between(edit rng, -2, 2) }
-  neat = kit.pegs.map(hole => hole.shifted(between(edit rng, -1, 1), between(edit rng, -1, 1)))
-  var pitch = try Pitch.raise(kit.web(), wind, neat)
+  var pitch = try pitch_neatly(kit, kit.web(), edit rng)
+  neat = copy pitch.pegs
 
   var plan = List<Move>()
   move_count = between(edit rng, 2, min(kit.marks, 4))
@@ -47,12 +54,24 @@ fn propose(edit rng: Rng) -> Campsite? {
     plan.insert(0, Move { peg, to: home })
   }
 
+  write_down(kit, pitch, plan, edit rng)
+}
+
+// Pitches the kit's web near its neat layout, in some wind.
+pub fn pitch_neatly(kit: Kit, web: Web, edit rng: Rng) -> Pitch? {
+  wind = Wind { x: between(edit rng, -2, 2), y: between(edit rng, -2, 2) }
+  neat = kit.pegs.map(hole => hole.shifted(between(edit rng, -1, 1), between(edit rng, -1, 1)))
+  Pitch.raise(web, wind, neat)
+}
+
+// Gives a spoiled canopy a name, and chooses its marked knots.
+pub fn write_down(kit: Kit, pitch: Pitch, plan: [Move], edit rng: Rng) -> Campsite? {
   Campsite {
     name: "{try one_of(edit rng, first_names)} {try one_of(edit rng, last_names)}",
     pattern: kit.pattern,
     guy_limit: kit.guy_limit,
     line_limit: kit.line_limit,
-    wind,
+    wind: pitch.wind,
     pegs: pitch.pegs,
     plan,
     marked: rng.sample(kit.pattern.hem, kit.marks),
@@ -68,7 +87,7 @@ fn one_of<T: Copy>(edit rng: Rng, items: [T]) -> T? {
 }
 
 // From two to four paces, which is enough to notice and seldom tangles the cloth.
-fn is_a_stride(from: Hole, to: Hole) -> Bool {
+pub fn is_a_stride(from: Hole, to: Hole) -> Bool {
   4 <= (to.x - from.x).pow(2) + (to.y - from.y).pow(2) <= 16
 }
 
