@@ -4,20 +4,27 @@ import extra/undo
 import ./advice { suggest }
 import ./campsite { Campsite }
 import ./field { Move }
+import ./leg { Leg }
 import ./logbook
 import ./par { par_of }
 import ./puzzle { Puzzle }
 import ./round { Round }
-import ./stop { Stop, draw }
+import ./stop { Request, Stop, draw }
 
 // How much of the next move has been given away.
 pub type HintLevel = nothing | peg | hole
 
 // This is chosen once, so that solving it doesn't whisk the player on to the next.
 var default_stop = logbook.first_unsolved()
-pub live requested = Stop.parse(router.query("site"), router.query("wild")) else @default_stop
 
-pub var stop = @requested
+pub live requested = Request.parse(
+  router.query("site"),
+  router.query("wild"),
+  router.query("hike"),
+  router.query("leg"),
+) else :exactly(@default_stop)
+
+pub var stop = stop_for(@requested)
 pub var next_stop = @stop.next(draw())
 pub var campsite = @stop.campsite()
 pub var puzzle = puzzle_at(@campsite)
@@ -41,9 +48,17 @@ tested claim if @refused is some(move) { @round.pitch.refusal(move) is not none 
 
 fn puzzle_at(site: Campsite) -> Puzzle { site.puzzle() else panic("a campsite breaks the rules") }
 
+fn stop_for(request: Request) -> Stop {
+  match request {
+    :exactly(place) => place
+    :resume(hike) => :hike(Leg(hike, 1))
+  }
+}
+
 pub fn open_requested() {
-  if @stop == @requested { return }
-  @stop = @requested
+  place = stop_for(@requested)
+  if @stop == place { return }
+  @stop = place
   @next_stop = @stop.next(draw())
   @campsite = @stop.campsite()
   @puzzle = puzzle_at(@campsite)

@@ -2,6 +2,7 @@
 import random { Rng }
 import test_tabs { BrowserTab, css, open_tab }
 import ./field { Hole, all_holes }
+import ./leg { Leg }
 import ./model { Spot }
 import ./player { carry, is_peg_in, text }
 import ./words { letter }
@@ -111,7 +112,7 @@ fn drag_at_random(
 
 test "the page agrees with the model through moves, refusals, undo and restart" with test_tabs {
   set_time_limit(120s)
-  place = each(Stop.trail(4), :trail(9), :trail(12), :wild(7))
+  place = each(Stop.trail(4), :trail(9), :trail(12), :wild(7), :hike(Leg(7, 4)))
   site = place.campsite()
   var rng = random.new(place.number())
   tab = open_tab("/{place.address()}")

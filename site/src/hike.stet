@@ -20,7 +20,7 @@ table tip_for(leg: LegNumber) -> Str {
 pub fn leg_campsite(leg: Leg) -> Campsite {
   claim result.puzzle() is some(puzzle) and is_as_promised(puzzle, leg.number)
 
-  var rng = random.stream(leg.hike, leg.number)
+  var rng = random.stream(leg.number, leg.hike)
   choices = leg_kits[leg.number - 1]
   kit = choices[rng.below(choices.size)]
   web = kit.web()

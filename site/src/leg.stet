@@ -12,3 +12,11 @@ pub fn Leg.new(hike: HikeNumber, number: LegNumber) -> Leg { Leg { hike, number 
 
 // Each leg takes one more move than the last.
 pub fn par_of_leg(number: LegNumber) -> Int { number + 1 }
+
+// The last hike leads round to the first.
+pub fn Leg.next(self) -> Leg {
+  if @number < leg_count { Leg(@hike, @number + 1) } else { Leg(@hike % hike_count + 1, 1) }
+}
+
+expect [Leg(7, 3), Leg(7, 4), Leg(9998, 4), Leg(9999, 4)].map(leg => leg.next())
+  == [Leg(7, 4), Leg(8, 1), Leg(9999, 1), Leg(1, 1)]

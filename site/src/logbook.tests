@@ -1,4 +1,5 @@
 import test_tabs { css, open_tab }
+import ./leg { Leg }
 import ./player { drag, play, play_plan, press_keys, text }
 import ./wild { wild_campsite }
 
@@ -38,7 +39,7 @@ test "two tabs add to the same logbook, and neither is moved by the other" {
   expect text(first, "#total") == "6 of 36 stars" and text(second, "#total") == "6 of 36 stars"
 }
 
-test "the whole trail can be played in par, and leads into the wild" {
+test "the whole trail can be played in par, and leads to the first hike" {
   set_time_limit(120s)
   tab = open_tab("/")
   for site in campsites {
@@ -49,7 +50,8 @@ test "the whole trail can be played in par, and leads into the wild" {
     tab.click("Next site")
   }
 
-  play_plan(tab, wild_campsite(1))
+  expect text(tab, ".eyebrow") == "Hike 1, leg 1 of 4"
+  play_plan(tab, Stop.hike(Leg(1, 1)).campsite())
   expect tab.count(css(".award .earned")) == 3 and text(tab, "#total") == "36 of 36 stars"
 }
 

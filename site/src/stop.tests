@@ -56,6 +56,34 @@ test "so are a thousand more, which between them use every kit" {
   expect kits.all(kit => webs.has(kit.web()))
 }
 
+test "a leg is the one that its address has always given" {
+  expect summary(:hike(Leg(1, 1))) == """
+    Bramble Glade; wind 0,2; pegs 2,0 8,2 10,7 1,8; plan B9,0 C8,6; marks 6 5
+    0-4:32 1-5:32 2-6:32 3-7:32 4-8:30 5-8:30 6-8:30 7-8:30
+    """
+  expect summary(:hike(Leg(7, 3))) == """
+    Thistle Hollow; wind 0,2; pegs 0,0 6,0 6,8 0,3; plan D0,6 A1,2 C9,7 B9,2; marks 7 6 5 4
+    0-4:40 1-5:40 2-6:40 3-7:40 4-5:30 5-6:30 6-7:30 7-4:30
+    """
+  expect summary(:hike(Leg(9999, 4))) == """
+    Thistle Hollow; wind 0,0; pegs 0,3 7,0 8,6 0,2; plan A1,0 D0,6 B10,0 C10,7 A1,2; marks 6 5 4 7
+    0-4:25 1-5:25 2-6:25 3-7:25 4-8:32 7-8:32 5-9:32 6-9:32 8-9:32
+    """
+}
+
+// This also shows that the search for every leg comes to an end.
+test "so is every leg of every hike" {
+  set_time_limit(120s)
+  pins = [
+    "71a062e125b12637", "c0fb8adc06f1f539", "50322ccfe872f65a", "5ce59e1123f8721b",
+    "c41f572b24856bfe", "1ef825297ea0c945", "149a05a6d6747d1d", "be2acc62e8d31c74",
+    "ce012be0184d4369",
+  ]
+  part = each(0..9)
+  stops = List.filled_by(4444, i => Stop.hike(Leg(1111 * part + i / 4 + 1, i % 4 + 1)))
+  expect fingerprint(stops) == pins[part]
+}
+
 // A best result is saved under its campsite's name, so that would be lost by a new name, and made
 // untrue by a new puzzle.
 test "each campsite on the trail is the one that its number has always given" {
@@ -67,10 +95,17 @@ test "each campsite on the trail is the one that its number has always given" {
 }
 
 // The tests above run as native code, and the page runs as JavaScript, whose numbers differ.
-test "the page makes the same wild campsites" with test_tabs {
-  number = each(0, 2027_03_01, Int.max_value())
-  site = wild_campsite(number)
-  tab = open_tab("/?wild={number}")
+test "the page makes the same wild campsites and legs" with test_tabs {
+  set_time_limit(120s)
+  place = each(
+    Stop.wild(0),
+    :wild(2027_03_01),
+    :wild(Int.max_value()),
+    :hike(Leg(5983, 3)),
+    :hike(Leg(199, 4)),
+  )
+  site = place.campsite()
+  tab = open_tab("/{place.address()}")
   expect text(tab, "h2") == site.name
   for peg, hole in site.pegs { expect is_peg_in(tab, letter(peg), (hole.x, hole.y)) }
   play_plan(tab, site)

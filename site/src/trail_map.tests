@@ -1,4 +1,5 @@
 import test_tabs { BrowserTab, css, open_blank_tab, open_tab, wait }
+import ./leg { Leg }
 import ./player { click_hole, drag, is_peg_in, play, play_plan, resting_place, text }
 import ./wild { wild_campsite }
 
@@ -86,4 +87,41 @@ test "just the eight-digit numbers lead on to a random site, by the link and by 
   if each(true, false) { tab.click("Next site") } else { tab.press("n") }
   next = wild_number(tab)
   expect if "{number}".size == 8 { next < 100_000 } else { next == number + 1 }
+}
+
+test "a leg's address opens it, with its par and what it promises" {
+  set_time_limit(120s)
+  (leg, par, tip) = each(
+    (1, "Par 2", "This leg can be won in 2 moves, and no fewer."),
+    (2, "Par 3", "This leg can be won in 3 moves, and no fewer."),
+    (3, "Par 4", "This leg can be won in 4 moves, but their order matters."),
+    (4, "Par 5", "This leg can be won in 5 moves, but some peg has to move twice."),
+  )
+  tab = open_tab("/?hike=7&leg={leg}")
+  expect text(tab, ".eyebrow") == "Hike 7, leg {leg} of 4"
+  expect text(tab, "#par") == par and text(tab, ".tip") == tip
+}
+
+test "a bad hike is ignored, and a good site or wild number comes first" {
+  (query, name) = each(
+    ("hike=0", "First Peg"),
+    ("hike=10000", "First Peg"),
+    ("hike=x&leg=2", "First Peg"),
+    ("hike=7&site=3", "Short Rope"),
+    ("hike=7&wild=8", "Foxglove Bank"),
+  )
+  tab = open_tab("/?{query}")
+  expect text(tab, "h2") == name
+  tab.click("Hint")
+  expect tab.count(css("#hinted-peg")) == 1
+}
+
+test "the first hike follows the trail's end, and the last hike's" {
+  set_time_limit(120s)
+  place = each(Stop.trail(12), :hike(Leg(9999, 4)))
+  tab = open_tab("/{place.address()}")
+  tab.set_reduced_motion(true)
+  play_plan(tab, place.campsite())
+  if each(true, false) { tab.click("Next site") } else { tab.press("n") }
+  expect tab.address() == "/?hike=1&leg=1" and text(tab, ".eyebrow") == "Hike 1, leg 1 of 4"
 }
