@@ -7,6 +7,7 @@ import ./game
 import ./gauges { Gauges }
 import ./hand
 import ./help { Help }
+import ./hike_log
 import ./logbook
 import ./sound { BrowserSpeaker, Speaker }
 import ./status { Status }
@@ -19,7 +20,7 @@ with Speaker = BrowserSpeaker {}
 claim before Speaker.play(_, _, _) { not sound.is_muted }
 
 // `record` takes only a round that's won, and there's no other way to save a result.
-claim never uses Storage.set except [logbook.record, sound.toggle]
+claim never uses Storage.set except [logbook.record, hike_log.record, sound.toggle]
 
 task follow_address {
   restart on game.requested

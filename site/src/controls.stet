@@ -2,7 +2,6 @@
 import icons { Icon }
 import ./commands { Action }
 import ./game
-import ./logbook
 
 pub view Controls() {
   <section class="controls" aria-label="Moves">
@@ -15,7 +14,7 @@ pub view Controls() {
         }
       </span>
       <span id="par">
-        if logbook.best_at(game.campsite) is some(best) { "Best {best} · " }
+        if game.best is some(best) { "Best {best} · " }
         "Par {game.par}"
       </span>
     </p>

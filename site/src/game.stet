@@ -4,7 +4,7 @@ import extra/undo
 import ./advice { suggest }
 import ./campsite { Campsite }
 import ./field { Move }
-import ./leg { Leg }
+import ./hike_log
 import ./logbook
 import ./par { par_of }
 import ./puzzle { Puzzle }
@@ -29,6 +29,7 @@ pub var next_stop = @stop.next(draw())
 pub var campsite = @stop.campsite()
 pub var puzzle = puzzle_at(@campsite)
 pub live par = par_of(@puzzle)
+pub live best = if @stop is :hike(leg) { hike_log.best_at(leg) } else { logbook.best_at(@campsite) }
 pub var round = Round(@puzzle.start)
 pub var history = undo.History<Round>.new()
 
@@ -48,10 +49,11 @@ tested claim if @refused is some(move) { @round.pitch.refusal(move) is not none 
 
 fn puzzle_at(site: Campsite) -> Puzzle { site.puzzle() else panic("a campsite breaks the rules") }
 
+// This is asked only on arriving, so that winning a leg doesn't whisk the player on either.
 fn stop_for(request: Request) -> Stop {
   match request {
     :exactly(place) => place
-    :resume(hike) => :hike(Leg(hike, 1))
+    :resume(hike) => :hike(hike_log.leg_to_resume(hike))
   }
 }
 
@@ -73,8 +75,11 @@ pub fn play(move: Move) {
   if @round == before { return }
   clear_remarks()
   @history.record(before)
-  if @stop is :trail(_) and @puzzle.is_solved_by(@round.pitch) {
-    logbook.record(@campsite, @puzzle, @round)
+  if not @puzzle.is_solved_by(@round.pitch) { return }
+  match @stop {
+    :trail(_) => logbook.record(@campsite, @puzzle, @round)
+    :hike(leg) => hike_log.record(leg, @puzzle, @round)
+    :wild(_) => {}
   }
 }
 

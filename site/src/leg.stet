@@ -10,6 +10,20 @@ pub data Leg { hike: HikeNumber, number: LegNumber }
 
 pub fn Leg.new(hike: HikeNumber, number: LegNumber) -> Leg { Leg { hike, number } }
 
+// A leg's result is saved under this text, such as "7-3".
+pub Leg is Shown {
+  fn text(self) -> Text { "{@hike}-{@number}" }
+}
+
+pub Leg is FromText {
+  fn read(text: Str) -> Leg? {
+    (hike, some(number)) = text.cut('-') else return none
+    Leg(try HikeNumber.of(try hike.to_int()), try LegNumber.of(try number.to_int()))
+  }
+}
+
+pub fn legs_of(hike: HikeNumber) -> List<Leg> { List.filled_by(leg_count, i => Leg(hike, i + 1)) }
+
 // Each leg takes one more move than the last.
 pub fn par_of_leg(number: LegNumber) -> Int { number + 1 }
 

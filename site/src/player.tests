@@ -1,6 +1,8 @@
 // Helpers for the page tests. Holes are given as (x, y), counted from 0.
 import test_tabs { BrowserTab, css, wait }
 import ./campsite { Campsite }
+import ./field { Hole, Move, all_holes }
+import ./model
 
 pub fn point_at(tab: BrowserTab, hole: (Int, Int)) {
   tab.point_at(css("#board"), F64(60 * hole.0 + 60), F64(60 * hole.1 + 60))
@@ -30,6 +32,20 @@ pub fn play_plan(tab: BrowserTab, site: Campsite) {
     drag(tab, (pegs[move.peg].x, pegs[move.peg].y), (move.to.x, move.to.y))
     pegs[move.peg] = move.to
   }
+}
+
+// Wins in so many moves, by walking the plan's first peg about before it goes where the plan says.
+pub fn win_in(tab: BrowserTab, site: Campsite, moves: Int) {
+  first = site.plan[0]
+  detours = all_holes.map(to => Move { ..first, to }).filter(move => {
+    pegs = model.moved(site.pegs, [move])
+    move != first
+      and pegs != site.pegs
+      and model.is_allowed(site, pegs)
+      and not model.is_solved(site, pegs)
+  })
+
+  play_plan(tab, Campsite { ..site, plan: detours[..moves - site.plan.size] + site.plan })
 }
 
 // Makes moves such as "A6,1 B9,2", whose columns and rows count from 1, as they do on the page.

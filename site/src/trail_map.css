@@ -16,7 +16,9 @@ a {
 
 a:hover { background: #ffffff22 }
 a[aria-current] { box-shadow: inset 0 0 0 2px var(--lantern) }
-.wild { display: grid; grid-template-columns: 1fr 1fr; gap: 0.35rem }
+.legs { grid-template-columns: repeat(4, 1fr) }
+.pair { display: grid; grid-template-columns: 1fr 1fr; gap: 0.35rem; align-items: center }
+#finished { color: var(--mist); font-size: 0.85rem; text-align: center }
 small { display: flex; font-size: 0.65rem }
 
 @media (orientation: landscape) and (max-height: 480px) {

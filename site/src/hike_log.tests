@@ -1,0 +1,126 @@
+import test_tabs { BrowserTab, css, open_tab }
+import ./hike { leg_campsite }
+import ./player { play, play_plan, text, win_in }
+import ./campsite { Campsite }
+
+with test_tabs
+
+pub fn open_leg(hike: HikeNumber, number: Int) -> (BrowserTab, Campsite) {
+  tab = open_tab("/?hike={hike}&leg={number}")
+  tab.set_reduced_motion(true)
+  (tab, leg_campsite(Leg(hike, number)))
+}
+
+// How many stars each of the four links draws.
+pub fn leg_stars(tab: BrowserTab) -> List<Int> {
+  List.filled_by(4, i => tab.count(css(".legs li:nth-child({i + 1}) .earned")))
+}
+
+// Stores these members, each of which is a leg's name and its entry.
+pub fn store_entries(tab: BrowserTab, entries: [Text]) {
+  tab.store(:local, "hikes", "\{\"legs\":\{{entries.join(",")}}}")
+}
+
+// An entry for each of these legs, such as "7-3", with a best of five moves.
+fn won(legs: Str) -> List<Text> { legs.words().list().map(leg => "\"{leg}\":\{\"best\":5}") }
+
+test "a hike that's won in par earns twelve stars, none of them the trail's" {
+  set_time_limit(120s)
+  tab = open_tab("/")
+  tab.set_reduced_motion(true)
+  expect text(tab, "#finished") == "Hikes finished: 0" and tab.count(css(".legs")) == 0
+  tab.click("Go hiking")
+  for number in 1..=4 {
+    if number > 1 { tab.click("Next site") }
+    expect text(tab, ".eyebrow") == "Hike 1, leg {number} of 4"
+    expect text(tab, "#par") == "Par {number + 1}" and text(tab, "#finished") == "Hikes finished: 0"
+    expect text(tab, "#hike-total") == "{3 * (number - 1)} of 12 stars"
+    play_plan(tab, leg_campsite(Leg(1, number)))
+  }
+
+  expect tab.attribute("Next site", "href") == "?hike=2&leg=1"
+  for _ in 0..2 {
+    expect text(tab, "#hike-total") == "12 of 12 stars" and leg_stars(tab) == [3, 3, 3, 3]
+    expect text(tab, "#finished") == "Hikes finished: 1" and text(tab, "#total") == "0 of 36 stars"
+    tab.reload()
+  }
+
+  tab.click("Go hiking")
+  expect text(tab, ".eyebrow") == "Hike 2, leg 1 of 4" and leg_stars(tab) == [0, 0, 0, 0]
+}
+
+test "a missing or bad leg opens the first that isn't won, and winning doesn't move on" {
+  set_time_limit(120s)
+  tab = open_tab("/")
+  store_entries(tab, won("7-1 7-3"))
+  tab.visit(each("/?hike=7", "/?hike=7&leg=5", "/?hike=7&leg=x"))
+  tab.set_reduced_motion(true)
+  expect text(tab, ".eyebrow") == "Hike 7, leg 2 of 4"
+  play_plan(tab, leg_campsite(Leg(7, 2)))
+  expect text(tab, ".eyebrow") == "Hike 7, leg 2 of 4" and tab.is_visible("Next site")
+  expect text(tab, "#hike-total") == "6 of 12 stars" and leg_stars(tab) == [1, 3, 2, 0]
+  tab.reload()
+  expect text(tab, ".eyebrow") == "Hike 7, leg 4 of 4"
+  tab.click("Go hiking")
+  expect text(tab, ".eyebrow") == "Hike 1, leg 1 of 4"
+}
+
+test "Go hiking opens the lowest unfinished hike, and a finished one opens at its first leg" {
+  tab = open_tab("/")
+  store_entries(tab, won("3-4 3-3 3-2 3-1 1-1 1-2 1-3 1-4 2-1 2-2 2-4 4-1"))
+  tab.click("Go hiking")
+  expect text(tab, ".eyebrow") == "Hike 2, leg 3 of 4"
+  expect text(tab, "#finished") == "Hikes finished: 2"
+  tab.click("Leg 4, 3 of 3 stars")
+  expect text(tab, "[aria-current]") == "Leg 4" and text(tab, "#par") == "Best 5 · Par 5"
+  tab.visit("/?hike=3")
+  expect text(tab, ".eyebrow") == "Hike 3, leg 1 of 4"
+}
+
+test "with every hike finished, Go hiking opens the first" {
+  set_time_limit(120s)
+  tab = open_tab("/")
+  store_entries(tab, won(List.filled_by(39_996, i => "{i / 4 + 1}-{i % 4 + 1}").join(" ")))
+  tab.click("Go hiking")
+  expect text(tab, ".eyebrow") == "Hike 1, leg 1 of 4"
+  expect text(tab, "#finished") == "Hikes finished: 9999"
+}
+
+test "two tabs add to the same results, though their campsites share a name" {
+  set_time_limit(120s)
+  ((first, one), (second, other)) = (open_leg(3, 2), open_leg(4, 1))
+  expect one.name == other.name
+  play_plan(first, one)
+  expect text(second, "#par") == "Par 2"
+  win_in(second, other, 4)
+  first.reload()
+  expect text(first, "#par") == "Best 3 · Par 3" and leg_stars(first) == [0, 3, 0, 0]
+  expect text(second, "#par") == "Best 4 · Par 2" and leg_stars(second) == [2, 0, 0, 0]
+}
+
+test "a damaged or impossible result counts as none, and costs no other" {
+  set_time_limit(120s)
+  damage = each(`"7-1":{"best":1}`, `"7-1":{"best":2.5}`, `"7-1":"soup"`, `"7-5":{"best":9}`)
+  tab = open_tab("/")
+  store_entries(tab, [damage] + won("7-2 7-3 7-4 0-1 0-2 0-3 0-4"))
+  tab.visit("/?hike=7")
+  expect text(tab, ".eyebrow") == "Hike 7, leg 1 of 4" and text(tab, "#par") == "Par 2"
+  expect leg_stars(tab) == [0, 2, 2, 3] and text(tab, "#finished") == "Hikes finished: 0"
+  win_in(tab, leg_campsite(Leg(7, 1)), 3)
+  tab.reload()
+  expect leg_stars(tab) == [2, 2, 2, 3] and text(tab, "#finished") == "Hikes finished: 1"
+}
+
+test "the trail's results carry over, whatever becomes of the hikes'" {
+  set_time_limit(120s)
+  tab = open_tab("/")
+  tab.store(:local, "logbook", `{"best":{"First Peg":1.5,"Give and Take":2}}`)
+  tab.store(:local, "hikes", "soup")
+  tab.reload()
+  play(tab, "B10,2")
+  expect text(tab, "#total") == "6 of 36 stars"
+  tab.click("Go hiking")
+  play_plan(tab, leg_campsite(Leg(1, 1)))
+  tab.reload()
+  expect text(tab, "#total") == "6 of 36 stars" and text(tab, "#hike-total") == "3 of 12 stars"
+}
