@@ -19,8 +19,8 @@ with Speaker = BrowserSpeaker {}
 // No handler, even one that's added later, starts a note while Mute is on.
 claim before Speaker.play(_, _, _) { not sound.is_muted }
 
-// `record` takes only a round that's won, and there's no other way to save a result.
-claim never uses Storage.set except [logbook.record, hike_log.record, sound.toggle]
+// Each `record` takes only a round that's won, and there's no other way to save a result.
+claim never uses Storage.set except [logbook.record, hike_log.record, hike_log.record_hint, sound.toggle]
 
 task follow_address {
   restart on game.requested

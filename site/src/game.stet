@@ -11,8 +11,8 @@ import ./puzzle { Puzzle }
 import ./round { Round }
 import ./stop { Request, Stop, draw }
 
-// How much of the next move has been given away.
-pub type HintLevel = nothing | peg | hole
+// How much of the next move has been given away. A hint that would cost a star is `offered` first.
+pub type HintLevel = nothing | offered | peg | hole
 
 // This is chosen once, so that solving it doesn't whisk the player on to the next.
 var default_stop = logbook.first_unsolved()
@@ -37,7 +37,9 @@ pub var history = undo.History<Round>.new()
 pub var refused: Move? = none
 
 pub var hint_level = HintLevel.nothing
-pub live hint = if @hint_level == :nothing { none } else { suggest(@puzzle, @round) }
+pub live hint = if @hint_level is :peg | :hole { suggest(@puzzle, @round) } else { none }
+live hint_costs_a_star = @stop is :hike(leg) and hike_log.hint_costs_a_star(leg)
+pub live is_helped = @stop is :hike(leg) and hike_log.is_helped(leg)
 
 pub live is_solved = @puzzle.is_solved_by(@round.pitch)
 
@@ -46,6 +48,9 @@ tested claim @puzzle.start.pegs == @campsite.pegs and @puzzle.plan == @campsite.
 tested claim @round.pitch.web == @puzzle.start.web and @round.pitch.wind == @campsite.wind
 tested claim @puzzle.start.after(@round.played) == @round.pitch
 tested claim if @refused is some(move) { @round.pitch.refusal(move) is not none }
+
+// No hint shows before it's been paid for.
+tested claim if @hint is not none { not @hint_costs_a_star }
 
 fn puzzle_at(site: Campsite) -> Puzzle { site.puzzle() else panic("a campsite breaks the rules") }
 
@@ -100,12 +105,18 @@ pub fn start_over() {
 
 pub fn ask_for_hint() {
   forget_refusal()
-  @hint_level = if @hint_level == :nothing { :peg } else { :hole }
+  if @hint_level == :nothing and @hint_costs_a_star {
+    @hint_level = :offered
+    return
+  }
+
+  if @stop is :hike(leg) { hike_log.record_hint(leg) }
+  @hint_level = if @hint_level is :nothing | :offered { :peg } else { :hole }
 }
 
 pub fn forget_refusal() { @refused = none }
 
-// A refusal or a hint is about one position, and goes when that changes.
+// A refusal, a hint or the offer of one is about one position, and goes when that changes.
 fn clear_remarks() {
   forget_refusal()
   @hint_level = :nothing

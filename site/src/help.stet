@@ -19,7 +19,15 @@ pub view Help() {
     </p>
     <p>
       <strong>"Match par for three stars,"</strong>
-      " or take up to twice par for two. Undo and hints are free."
+      " or take up to twice par for two. Undo is free, and so are hints on the trail and in the wild."
+    </p>
+    <p>
+      <strong>"A hike is four campsites that climb from par 2 to par 5."</strong>
+      " On leg 3 the order of your moves matters, and on leg 4 some peg has to move twice. Play them in any order, and win all four to finish the hike. This browser keeps each leg's best and stars."
+    </p>
+    <p>
+      <strong>"On a hike, a hint costs the third star,"</strong>
+      " so you'll be asked twice. That leg is then marked as helped for good, and earns two stars at most. Once a leg has three stars, its hints are free."
     </p>
     <h3>"Keys"</h3>
     <p>"Tab to a peg, carry it with the arrow keys, and put it down with Enter."</p>

@@ -1,6 +1,6 @@
 import test_tabs { BrowserTab, css, open_tab }
 import ./hike { leg_campsite }
-import ./player { play, play_plan, text, win_in }
+import ./player { play, play_plan, press_keys, text, win_in }
 import ./campsite { Campsite }
 
 with test_tabs
@@ -22,7 +22,9 @@ pub fn store_entries(tab: BrowserTab, entries: [Text]) {
 }
 
 // An entry for each of these legs, such as "7-3", with a best of five moves.
-fn won(legs: Str) -> List<Text> { legs.words().list().map(leg => "\"{leg}\":\{\"best\":5}") }
+fn won(legs: Str) -> List<Text> {
+  legs.words().list().map(leg => "\"{leg}\":\{\"best\":5,\"is_helped\":false}")
+}
 
 test "a hike that's won in par earns twelve stars, none of them the trail's" {
   set_time_limit(120s)
@@ -100,7 +102,14 @@ test "two tabs add to the same results, though their campsites share a name" {
 
 test "a damaged or impossible result counts as none, and costs no other" {
   set_time_limit(120s)
-  damage = each(`"7-1":{"best":1}`, `"7-1":{"best":2.5}`, `"7-1":"soup"`, `"7-5":{"best":9}`)
+  damage = each(
+    `"7-1":{"best":1,"is_helped":false}`,
+    `"7-1":{"best":2.5,"is_helped":false}`,
+    `"7-1":{"best":2,"is_helped":"soup"}`,
+    `"7-1":{"best":2}`,
+    `"7-1":"soup"`,
+    `"7-5":{"best":9,"is_helped":false}`,
+  )
   tab = open_tab("/")
   store_entries(tab, [damage] + won("7-2 7-3 7-4 0-1 0-2 0-3 0-4"))
   tab.visit("/?hike=7")
@@ -123,4 +132,158 @@ test "the trail's results carry over, whatever becomes of the hikes'" {
   play_plan(tab, leg_campsite(Leg(1, 1)))
   tab.reload()
   expect text(tab, "#total") == "6 of 36 stars" and text(tab, "#hike-total") == "3 of 12 stars"
+}
+
+const warning = "A hint here costs the third star. Ask again to take it."
+
+fn expect_warning(tab: BrowserTab) {
+  expect text(tab, "#status") == warning and tab.count(css(".hint")) == 0
+}
+
+fn expect_peg_named(tab: BrowserTab) {
+  expect text(tab, "#status").ends_with("next. Ask again to see where.")
+  expect tab.count(css("#hinted-peg")) == 1 and tab.count(css("#hinted-hole")) == 0
+}
+
+// The links that are marked as helped.
+fn helped_legs(tab: BrowserTab) -> List<Int> {
+  [1, 2, 3, 4].filter(number => tab.count(css(".legs li:nth-child({number}) .helped")) == 1)
+}
+
+fn make_first_move(tab: BrowserTab, site: Campsite) {
+  play_plan(tab, Campsite { ..site, plan: site.plan[..1] })
+}
+
+test "a warning costs nothing, and three stars make hints free" {
+  set_time_limit(120s)
+  (tab, site) = open_leg(7, 2)
+  tab.click("Hint")
+  expect_warning(tab)
+  make_first_move(tab, site)
+  tab.click("Undo")
+  tab.click("Hint")
+  expect_warning(tab)
+  play_plan(tab, site)
+  expect tab.count(css(".award .earned")) == 3 and text(tab, "#par") == "Best 3 · Par 3"
+
+  tab.click("Restart")
+  tab.click("Hint")
+  expect_peg_named(tab)
+  expect leg_stars(tab) == [0, 3, 0, 0] and helped_legs(tab) == []
+  play_plan(tab, site)
+  expect text(tab, "#status") == "Supper is served! That took 3 moves, right on par."
+  expect tab.count(css(".award .earned")) == 3
+}
+
+test "a move, Undo, Redo, Restart or leaving withdraws the offer of a hint" {
+  set_time_limit(120s)
+  (tab, site) = open_leg(7, 4)
+  make_first_move(tab, site)
+  for step in "Undo Redo Restart move leave reload".words() {
+    tab.press("h")
+    expect_warning(tab)
+    match step {
+      "move" => make_first_move(tab, site)
+      "leave" => {
+        tab.click("Leg 1, 0 of 3 stars")
+        expect text(tab, "#status") != warning
+        tab.back()
+      }
+      "reload" => tab.reload()
+      else => tab.click(step)
+    }
+
+    expect text(tab, "#status") != warning
+  }
+
+  // A key that's held down doesn't ask twice.
+  tab.key_down("h")
+  tab.key_repeat("h")
+  tab.key_up("h")
+  expect_warning(tab)
+  expect tab.stored(:local, "hikes") is none
+}
+
+test "a helped leg stays marked through a reload, and earns two stars for par" {
+  set_time_limit(120s)
+  (tab, site) = open_leg(7, 3)
+  for _ in 0..2 { tab.click("Hint") }
+  expect_peg_named(tab)
+  expect tab.is_visible("Leg 3, 0 of 3 stars, helped")
+  tab.click("Hint")
+  expect tab.count(css("#hinted-hole")) == 1
+
+  tab.reload()
+  play_plan(tab, site)
+  expect text(tab, "#status") == "Supper is served! That took 4 moves with a hint, right on par."
+  expect tab.count(css(".award .earned")) == 2 and text(tab, "#par") == "Best 4 · Par 4"
+  tab.click("Restart")
+  tab.click("Hint")
+  expect_peg_named(tab)
+  expect leg_stars(tab) == [0, 0, 2, 0] and helped_legs(tab) == [3]
+  tab.click("Leg 4, 0 of 3 stars")
+  tab.click("Hint")
+  expect_warning(tab)
+}
+
+test "a worse win with a hint costs a leg neither its stars nor its best" {
+  set_time_limit(120s)
+  (tab, site) = open_leg(7, 1)
+  for (moves, stars) in [(5, 1), (4, 2)] {
+    win_in(tab, site, moves)
+    expect tab.count(css(".award .earned")) == stars and leg_stars(tab) == [stars, 0, 0, 0]
+    tab.click("Restart")
+  }
+
+  press_keys(tab, "h h")
+  win_in(tab, site, 5)
+  expect text(tab, "#status") == "Supper is served! That took 5 moves with a hint, and par is 2."
+  expect tab.count(css(".award .earned")) == 1 and leg_stars(tab) == [2, 0, 0, 0]
+  expect text(tab, "#par") == "Best 4 · Par 2"
+}
+
+test "a hint in one tab costs the star in another, unless that has earned it already" {
+  set_time_limit(120s)
+  ((asker, site), (solver, _)) = (open_leg(7, 1), open_leg(7, 1))
+  asker.press("h")
+  is_hint_first = each(true, false)
+  if is_hint_first { asker.press("h") }
+  play_plan(solver, site)
+  if not is_hint_first { asker.press("h") }
+  expect_peg_named(asker)
+  for tab in [asker, solver] {
+    expect leg_stars(tab)[0] == if is_hint_first { 2 } else { 3 }
+    expect helped_legs(tab).size == if is_hint_first { 1 } else { 0 }
+  }
+}
+
+test "that holds before a tab has heard of the other's save" {
+  set_time_limit(120s)
+  (tab, site) = open_leg(7, 1)
+  tab.press("h")
+  if each(true, false) {
+    tab.store(:local, "hikes", `{"legs":{"7-1":{"best":2,"is_helped":false}}}`, is_heard: false)
+    tab.press("h")
+    expect leg_stars(tab) == [3, 0, 0, 0] and helped_legs(tab) == []
+  } else {
+    tab.store(:local, "hikes", `{"legs":{"7-1":{"is_helped":true}}}`, is_heard: false)
+    play_plan(tab, site)
+    expect tab.count(css(".award .earned")) == 2 and leg_stars(tab) == [2, 0, 0, 0]
+  }
+}
+
+test "a mark outlasts damage to its leg's best, and a browser that's full" {
+  set_time_limit(120s)
+  (tab, site) = open_leg(7, 1)
+  if each(true, false) {
+    store_entries(tab, ["\"7-1\":\{\"best\":{each("1", "2.5")},\"is_helped\":true}"])
+  } else {
+    tab.set_storage_full(true)
+    press_keys(tab, "h h")
+    if each(true, false) { tab.set_storage_full(false) }
+  }
+
+  expect text(tab, "#par") == "Par 2" and helped_legs(tab) == [1]
+  play_plan(tab, site)
+  expect tab.count(css(".award .earned")) == 2 and leg_stars(tab) == [2, 0, 0, 0]
 }

@@ -92,6 +92,14 @@ pub fn stars_for(moves: Int, par: Int) -> Int {
   if moves <= par { 3 } else if moves <= 2 * par { 2 } else { 1 }
 }
 
+// A hint on a hike costs the third star, and no other.
+pub fn stars_for_win(moves: Int, par: Int, is_helped: Bool) -> Int {
+  claim (result == 3) == (moves <= par and not is_helped)
+  claim if moves > par { result == stars_for(moves, par) } else { 2 <= result <= 3 }
+
+  min(stars_for(moves, par), if is_helped { 2 } else { 3 })
+}
+
 // So a better result never costs the player a star.
 pub proof fn fewer_moves_never_earn_less(fewer: Size, more: Size, par: Size) {
   require fewer <= more

@@ -2,7 +2,7 @@
 import ./field { Move }
 import ./game
 import ./hand
-import ./puzzle { stars_for }
+import ./puzzle { stars_for_win }
 import ./stars { Stars }
 import ./words { explain, hole_name, letter, verdict }
 
@@ -13,7 +13,9 @@ live message = {
   } else if hand.held is some(move) {
     holding_message(move)
   } else if game.is_solved {
-    verdict(game.round.moves(), game.par)
+    verdict(game.round.moves(), game.par, game.is_helped)
+  } else if game.hint_level == :offered {
+    "A hint here costs the third star. Ask again to take it."
   } else if game.hint is some(move) {
     hint_message(move)
   } else {
@@ -38,7 +40,7 @@ fn hint_message(move: Move) -> Text {
 pub view Status() {
   <div class="banner" class.refused={hand.refusal is not none} class.solved={game.is_solved}>
     if game.is_solved {
-      <div class="award"><Stars count={stars_for(game.round.moves(), game.par)}/></div>
+      <div class="award"><Stars count={stars_for_win(game.round.moves(), game.par, game.is_helped)}/></div>
     }
     <p id="status" role="status">{@message}</p>
     if game.is_solved {

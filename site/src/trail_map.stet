@@ -64,14 +64,18 @@ view HikeMap(hike: HikeNumber) {
 
 view Waymark(leg: Leg) {
   place = Stop.hike(leg)
+  mark = if hike_log.is_helped(leg) { ", helped" } else { "" }
 
   <a
     href={place.address()}
-    aria-label="Leg {leg.number}, {hike_log.stars_at(leg)} of 3 stars"
+    aria-label="Leg {leg.number}, {hike_log.stars_at(leg)} of 3 stars{mark}"
     aria-current={if game.stop == place { "page" }}
   >
     "Leg {leg.number}"
-    <small><Stars count={hike_log.stars_at(leg)}/></small>
+    <small>
+      <Stars count={hike_log.stars_at(leg)}/>
+      if hike_log.is_helped(leg) { <span class="helped">"helped"</span> }
+    </small>
   </a>
 }
 

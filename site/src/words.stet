@@ -34,8 +34,9 @@ pub fn challenge(par: Int) -> Text {
   "The camper would put this right in {par.with_noun("move", "moves")}. Can you match that?"
 }
 
-pub fn verdict(moves: Int, par: Int) -> Text {
-  took = "Supper is served! That took {moves.with_noun("move", "moves")}"
+pub fn verdict(moves: Int, par: Int, is_helped: Bool) -> Text {
+  help = if is_helped { " with a hint" } else { "" }
+  took = "Supper is served! That took {moves.with_noun("move", "moves")}{help}"
   if moves == par { "{took}, right on par." } else { "{took}, and par is {par}." }
 }
 
