@@ -3,6 +3,8 @@ import ./campsite { Campsite }
 import ./field { all_holes }
 import ./model
 import ./par { par_of, par_route }
+import ./hike { leg_campsite }
+import ./leg { Leg }
 import ./trail { campsites }
 import ./wild { wild_campsite }
 
@@ -157,6 +159,18 @@ test "however the pegs are scrambled, the advice wins, and never comes back to a
   set_time_limit(120s)
   site = each(campsites[each(0..campsites.size)], wild_campsite(each(0..12)))
   for seed in 0..60 { expect_advice_wins(site, 4 + seed % 30, seed) }
+}
+
+test "it makes par at any leg of a hike, and wins there after any scramble" (
+  leg: Leg,
+  moves: u8,
+  seed: Int,
+) {
+  set_time_limit(120s)
+  site = leg_campsite(leg)
+  puzzle = site.puzzle() else panic("it keeps the rules")
+  expect follow_advice(puzzle, puzzle.start) == leg.number + 1
+  expect_advice_wins(site, moves, seed)
 }
 
 test "it wins at any wild campsite, after any scramble" (number: Int, moves: u8, seed: Int) {

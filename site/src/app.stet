@@ -20,7 +20,12 @@ with Speaker = BrowserSpeaker {}
 claim before Speaker.play(_, _, _) { not sound.is_muted }
 
 // Each `record` takes only a round that's won, and there's no other way to save a result.
-claim never uses Storage.set except [logbook.record, hike_log.record, hike_log.record_hint, sound.toggle]
+claim never uses Storage.set except [
+  logbook.record,
+  hike_log.record,
+  hike_log.record_hint,
+  sound.toggle,
+]
 
 task follow_address {
   restart on game.requested

@@ -111,6 +111,49 @@ test "at any size on its side, so can each thing that the status line says" {
   expect_in_view(tab, width, height)
 }
 
+// Presses Tab until the target has the focus.
+fn tab_to(tab: BrowserTab, target: Str) {
+  for _ in 0..60 {
+    if tab.is_focused(target) { return }
+    tab.press("tab")
+  }
+
+  panic("Tab never gets there")
+}
+
+test "a hike can be played by keyboard, on a phone either way up" {
+  set_time_limit(120s)
+  (width, height) = each((340, 600), (640, 360))
+  tab = open_tab("/")
+  tab.resize(width, height)
+  tab.set_reduced_motion(true)
+  for target in ["Go hiking", "Leg 4, 0 of 3 stars", "Leg 1, 0 of 3 stars"] {
+    tab_to(tab, target)
+    tab.press("enter")
+    expect_in_view(tab, width, height)
+  }
+
+  tab.press("h")
+  expect text(tab, "#status").starts_with("A hint here costs")
+  expect_in_view(tab, width, height)
+  tab.press("h")
+  tab_to(tab, css("#peg-1"))
+  press_keys(tab, "right up up enter tab left left up enter")
+  expect text(tab, "#status") == "Supper is served! That took 2 moves with a hint, right on par."
+  expect_in_view(tab, width, height)
+  expect not tab.overflows_horizontally("Leg 1, 2 of 3 stars, helped")
+  tab_to(tab, "Next site")
+  tab.press("enter")
+  expect text(tab, ".eyebrow") == "Hike 1, leg 2 of 4"
+}
+
+test "the help explains hikes, and what their hints cost" {
+  tab = open_tab("/")
+  tab.click("How to play")
+  expect text(tab, ".help").contains("A hike is four campsites")
+  expect text(tab, ".help").contains("On a hike, a hint costs the third star")
+}
+
 test "a knot fits inside its pole's ring just when it's within a fifth of a pace" {
   tab = open_tab("/")
 
@@ -121,5 +164,5 @@ test "a knot fits inside its pole's ring just when it's within a fifth of a pace
 
 test "random use breaks nothing" {
   set_time_limit(120s)
-  open_tab("/").run_random_steps(60)
+  open_tab(each("/", "/?hike=7")).run_random_steps(60)
 }

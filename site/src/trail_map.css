@@ -17,7 +17,8 @@ a {
 a:hover { background: #ffffff22 }
 a[aria-current] { box-shadow: inset 0 0 0 2px var(--lantern) }
 .legs { grid-template-columns: repeat(4, 1fr) }
-.legs small { align-items: center; gap: 0.2rem; line-height: 1 }
+.legs a { height: 100%; align-content: start }
+.legs small { flex-wrap: wrap; align-items: center; justify-content: center; gap: 0.2rem; line-height: 1 }
 .helped { color: var(--mist); font-weight: 400 }
 .pair { display: grid; grid-template-columns: 1fr 1fr; gap: 0.35rem; align-items: center }
 #finished { color: var(--mist); font-size: 0.85rem; text-align: center }
