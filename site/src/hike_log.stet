@@ -91,6 +91,13 @@ fn HikeLog.note_hint(edit self, leg: Leg) {
 
 // Gives none if the hike is finished.
 fn HikeLog.first_unwon(self, hike: HikeNumber) -> Leg? {
+  claim (result is none) == every number in 1..=4 { @best_at(Leg(hike, number)) is not none }
+  claim if result is some(leg) {
+    leg.hike == hike
+      and @best_at(leg) is none
+      and every earlier in 1..leg.number { @best_at(Leg(hike, earlier)) is not none }
+  }
+
   legs_of(hike).first_where(leg => @best_at(leg) is none)
 }
 
@@ -100,6 +107,13 @@ fn HikeLog.finished_count(self) -> Int {
 
 // The first leg of all that isn't won, or else the very first.
 fn HikeLog.trailhead(self) -> Leg {
+  claim if every hike in 1..=hike_count { @first_unwon(hike) is none } {
+    result == Leg(1, 1)
+  } else {
+    @first_unwon(result.hike) == result
+      and every lower in 1..result.hike { @first_unwon(lower) is none }
+  }
+
   for hike in 1..=hike_count {
     if @first_unwon(hike) is some(leg) { return leg }
   }

@@ -22,6 +22,9 @@ pub Leg is FromText {
   }
 }
 
+// So no two legs' results are ever saved under one name.
+pub proof fn names_read_back(leg: Leg) { claim Leg.read("{leg}") == leg }
+
 pub fn legs_of(hike: HikeNumber) -> List<Leg> { List.filled_by(leg_count, i => Leg(hike, i + 1)) }
 
 // Each leg takes one more move than the last.

@@ -40,7 +40,9 @@ fn hint_message(move: Move) -> Text {
 pub view Status() {
   <div class="banner" class.refused={hand.refusal is not none} class.solved={game.is_solved}>
     if game.is_solved {
-      <div class="award"><Stars count={stars_for_win(game.round.moves(), game.par, game.is_helped)}/></div>
+      <div class="award">
+        <Stars count={stars_for_win(game.round.moves(), game.par, game.is_helped)}/>
+      </div>
     }
     <p id="status" role="status">{@message}</p>
     if game.is_solved {
