@@ -19,6 +19,8 @@ A hike's four legs climb, and each says what it promises under its name. Wins th
 3. Par 4, and for every win in par, some other order of the same moves is refused or doesn't win.
 4. Par 5, and every win in par moves some peg twice.
 
+As in the wild, none starts bunched up, or with a knot almost over its pole. Campsites may share a name. Leg 3 always has a move that's refused if it's made first, and leg 4 has four pegs for its five moves.
+
 - `?hike=7&leg=3` is the same campsite for everyone, for good, and no leg is locked. A bad hike number is ignored, and a good `site` or `wild` comes first.
 - With a missing or bad leg, the address opens the hike's first leg that's not yet won, or else leg 1. That's decided on arriving, even by Back, and the address stays as it is, so that a bookmark resumes the hike.
 - "Go hiking" opens the lowest unfinished hike in the same way, or else hike 1. A hike is finished when all four legs are won.
@@ -65,30 +67,38 @@ The rules use exact fractions, so rounding never decides one. These are proved f
 | Every unsolved position that a round's moves have reached has a hint. It moves a peg to another hole, and is never refused. | `suggest` in advice.stet |
 | Following hints wins from anywhere. It takes par from the start, and the fewest moves wherever one or two can win. | `suggest`, and the three `hints_` lemmas in advice_proofs.stet |
 | Stars go by par as above, and fewer moves never earn fewer. | `stars_for` in puzzle.stet |
-| A result is recorded only for a round that's won. A stored best counts just when it's no shorter than the campsite's plan. Adding a result keeps the better of those that count, and leaves other campsites' alone. | `record`, `Logbook.best_at` and `Logbook.note` in logbook.stet, and app.stet |
+| Every leg of every hike has the par that it promises, counting wins through any holes. On leg 3 every win in par fails in some other order, and on leg 4 every win in par moves some peg twice. | `leg_campsite` in hike.stet, `keeps_promise` in promise.stet |
+| A helped leg never has three stars, whatever is stored. A hint costs a win its third star, and no other. | `HikeLog.stars_at` in hike_log.stet, `stars_for_win` in puzzle.stet |
+| Adding a win of par or more, or a hint, takes no star, best or mark from any leg. A win leaves its leg with the better best and the most stars, and a hint marks its leg just when that has fewer than three. | `HikeLog.note`, `HikeLog.note_hint` |
+| A hike's first leg that's not yet won is found, and so is the lowest unfinished hike. | `HikeLog.first_unwon`, `HikeLog.trailhead` |
+| A result is recorded only for a round that's won. On the trail, a stored best counts just when it's no shorter than the campsite's plan. Adding a result keeps the better of those that count, and leaves other campsites' alone. | `record` in logbook.stet and hike_log.stet, `Logbook.best_at`, `Logbook.note`, and app.stet |
 | No note is sent to the speaker while Mute is on. | app.stet |
-| A number that's accepted from an address, and the next site after it, always name a campsite that exists. The next site is never a night's campsite. | stop.stet |
+| A number that's accepted from an address, and the next site after it, always name a campsite that exists. The next site is never a night's campsite. A good `site` or `wild` comes before any `hike`. | stop.stet |
 
 The proofs stop here:
 
 - They say nothing of a call that panics or never ends, as one would panic if a web overflowed. A web of about 20 points can, and the largest here has 12.
 - The elimination that solves a web's equations isn't proved. Its answer is checked each time that a web is tied, and it's proved that a well-tied web is refused only if that answer is wrong or missing.
-- A wild campsite keeps the rules because each one is checked as it's made, and thrown away if it doesn't.
+- A wild campsite keeps the rules because each one is checked as it's made, and thrown away if it doesn't. So does a leg, and its promise is checked in the same way. It's proved that this check passes no leg that breaks its promise.
 - They end at the values that the page is given, and don't cover what it draws or which move a gesture makes. Those about recording a result and about Mute cover every handler, and rest on Stet's experimental model of a page.
 - Winning by hints is proved in two parts: within as many hints as the round had moves, a win through the camper's holes or in two moves comes in sight, and from there each hint shortens it.
-- That a result is saved under the right campsite, with the number of moves that were played, is only tested.
+- That a result is saved under the right campsite, with the number of moves that were played, is only tested. So is that a leg is marked before its hint shows.
+- They don't cover the browser's storage. If that's full, a mark or a result may last only until a reload, and of two tabs that save within a few milliseconds, one may lose its change.
 
 ## What's only tested
 
 - The elimination gets the right answer, for every web of five points with single ropes, for random larger ones, and for every campsite.
-- Every campsite on the trail makes a puzzle, and every web on the trail or in the wild is small enough not to overflow.
-- Shapes, refusals, poles and wins match a slow model that reads each campsite as it's written (model.tests), on the trail and in the wild.
+- Every campsite on the trail makes a puzzle, and every web on the trail, on a hike or in the wild is small enough not to overflow.
+- Shapes, refusals, poles and wins match a slow model that reads each campsite as it's written (model.tests), on the trail, in the wild and at one leg of a hike.
 - On the trail, each plan is as short as par, which the logbook relies on. A second search in par.tests agrees with par there and at over a hundred wild campsites.
 - The search for a wild campsite ends. What each address opens never changes: stop.tests pins the trail and a thousand wild numbers. Wild campsites are made from kits.stet and patterns.stet, so the trail can grow without changing them.
+- The search for each of the 39,996 legs ends, and stop.tests pins them all. Measured by hand in Chromium, the slowest opened in about 150 ms, or 550 ms with every leg's result stored and one damaged.
+- In hikes 1 to 100, no leg starts bunched up or almost won, no two are the same puzzle, and each step uses at least three webs. A second search lists every win in par there, and agrees with each promise.
+- A damaged result costs no other. If the stored text as a whole isn't JSON, all the trail's results are lost, or all the hikes', but not both.
 - The searches for par and for a hint end, and following hints never comes back to a layout. Their speed was only measured by hand.
-- "Next site" opens the next number, or after eight digits one below 100,000.
+- "Next site" opens the next leg or number, or after eight digits one below 100,000.
 - The round, its list of moves, the puzzle and the campsite that the page holds belong together, which game.stet checks after each event of every page test.
-- All that the page shows and does: the drawing, the marking of ropes, the gauges, the labels, the layout on a phone, dragging, touch, keys, undo, stars and saving. game.tests compares the ropes, knots, poles, lit holes and gauges with the model through random play. The wobble after a move is only for show, and is tested to end on the exact shape.
+- All that the page shows and does: the drawing, the marking of ropes, the gauges, the labels, the layout on a phone, dragging, touch, keys, undo, stars, the offer of a hint, the count of finished hikes and saving. game.tests compares the ropes, knots, poles, lit holes and gauges with the model through random play. The wobble after a move is only for show, and is tested to end on the exact shape.
 - A move, a refusal and a win each send their notes to the speaker. No test listens to what the browser makes of them.
 
     stet prove --thorough
@@ -101,8 +111,9 @@ The proofs stop here:
 | Rules | field, balance, balance_proofs, equations, web, shape, pitch, puzzle, round |
 | Par and hints | wins, wins_proofs, par, par_proofs, advice, advice_proofs |
 | Campsites | patterns, campsite, trail, kits, wild, stop |
+| Hikes | leg, hike, promise, promise_proofs |
 | Geometry and wording | point, cloth, springs, marks, words |
-| State | game, hand, commands, logbook, sound |
+| State | game, hand, commands, logbook, hike_log, salvage, sound |
 | The board | board, meadow, weather, picnic, canopy, rigging, pegs, guides |
 | The rest of the page | app, status, controls, gauges, trail_map, stars, help |
 
