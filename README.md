@@ -10,6 +10,17 @@ There's a trail of twelve campsites, 9,999 hikes of four, a new wild one each da
 
 The page is HTML and SVG, written in Stet. Stet's pages are experimental, and this one has been tried only in Chromium.
 
+## Striking out a move
+
+The round's moves are listed under the four buttons, and any of them can be struck out, even after a win. The others keep their order, and each peg stands where its last listed move puts it, or else where it started. A later move that's left going nowhere goes too.
+
+- **The moves that are left have to be playable in order, from the start.** If one would land on another peg or overstrain a rope, the strike is refused, even where the pegs could stand as they'd end up. Otherwise striking out the move that made room for another would beat par.
+- A refused strike changes only the status line, which names the first move that would be refused, by the number that it has in the list, and the peg or rope at fault. A held peg, a hint or the offer of one, the marks of a refused move and Redo all stay, and there's no sound. The reason shows until a peg is lifted or carried, a hint is asked for, or the round changes.
+- A strike that leaves the puzzle solved is a win in the moves that are left, and chimes and is saved like any other. Only where the list ends counts, and not a win that it passes on the way.
+- A strike is free, isn't help, and is one step for Undo and Redo. It puts back a held peg, and clears a refusal, a hint or the offer of one.
+- The focus goes to the move that takes the struck one's number, or else to the last, or else to Undo. Holding Enter down strikes once.
+- The list has a fixed height and scrolls. It keeps the latest move in view, unless it's been scrolled back.
+
 ## Hikes
 
 A hike's four legs climb, and each says what it promises under its name. Wins through any holes count.
@@ -26,7 +37,7 @@ As in the wild, none starts bunched up, or with a knot almost over its pole. Cam
 - "Go hiking" opens the lowest unfinished hike in the same way, or else hike 1. A hike is finished when all four legs are won.
 - "Next site" opens the next leg, and then leg 1 of the next hike. Hike 1 follows hike 9,999 and The Big Top.
 - The browser keeps each leg's fewest moves and most stars. They don't count toward the trail's 36.
-- A hint costs a leg its third star. The first request only warns, and a move, Undo, Redo, Restart or leaving withdraws that offer. Lifting a peg doesn't, and nor does a refusal, since neither is a move.
+- A hint costs a leg its third star. The first request only warns, and a move, a strike, Undo, Redo, Restart or leaving withdraws that offer. Lifting a peg doesn't, and nor does a refusal, since neither is a move.
 - The second request names the peg, and marks the leg as helped for good. A win there earns two stars at most, and its verdict says "with a hint". A leg that already has three stars gives hints freely, and is never marked.
 
 ## Choices that the brief left open
@@ -37,7 +48,7 @@ As in the wild, none starts bunched up, or with a knot almost over its pole. Cam
 - Ropes may cross, and pegs may go under the cloth or the blanket.
 - Par is the fewest moves that can win, using any holes, and may be 1. Par earns three stars, up to twice par earns two, and finishing earns one.
 - Wherever one or two moves can win, a hint begins a shortest win. Further out, it begins the shortest one that uses only the camper's holes, which from the start takes par. If there's none, it goes back to the round's earliest layout that's one move away, and that counts as a move.
-- A refused move's hole is marked for as long as the refusal shows.
+- A refused move's hole is marked for as long as the refusal shows, and a refused strike leaves that mark alone.
 - A held peg follows only the pointer or keys that are carrying it, until there's a fresh press on the board. Tab puts it back, at no cost. A shortcut that's held down runs once, apart from Undo and Redo.
 - In the wild, "Next site" opens the next number. After a wild campsite with eight digits, which may be a night's, it opens a random one.
 - A knot's label goes above the knot. If that would touch its pole's ring or leave the board, it goes below, or just beyond the ring.
