@@ -1,7 +1,8 @@
-// The count of moves, and the buttons that take them back.
+// The count and the list of moves, and the buttons that take them back.
 import icons { Icon }
 import ./commands { Action }
 import ./game
+import ./move_list { MoveList }
 
 pub view Controls() {
   <section class="controls" aria-label="Moves">
@@ -24,6 +25,7 @@ pub view Controls() {
       <Control does={:restart} icon={icons.rotate_ccw} label="Restart"/>
       <Control does={:hint} icon={icons.lightbulb} label="Hint"/>
     </div>
+    <MoveList/>
   </section>
 }
 

@@ -71,6 +71,11 @@ pub fn press_keys(tab: BrowserTab, keys: Str) {
 
 pub fn text(tab: BrowserTab, selector: Str) -> Text { tab.texts(css(selector)).join(" | ") }
 
+// The list of moves as it's drawn, in the form that `play` takes.
+pub fn listed(tab: BrowserTab) -> Text {
+  tab.texts(css("#move-list .short")).map(move => move.replace(" ", "")).join(" ")
+}
+
 pub fn is_peg_in(tab: BrowserTab, letter: Str, hole: (Int, Int)) -> Bool {
   tab.count(css("[aria-label='Peg {letter}, column {hole.0 + 1}, row {hole.1 + 1}']")) == 1
 }

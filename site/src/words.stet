@@ -1,6 +1,6 @@
 // What the page calls things, and how it explains a refusal.
 import ./balance { Rope }
-import ./field { Hole, Wind }
+import ./field { Hole, Move, Wind }
 import ./marks { Mark }
 import ./pitch { Refusal }
 import ./puzzle { Puzzle }
@@ -9,6 +9,10 @@ import ./shape { Shape }
 pub fn letter(peg: Int) -> Text { "{Char(u8('A' + peg))}" }
 
 pub fn hole_name(hole: Hole) -> Text { "column {hole.x + 1}, row {hole.y + 1}" }
+
+pub fn move_name(move: Move) -> Text { "{letter(move.peg)} to {hole_name(move.to)}" }
+
+pub fn short_move_name(move: Move) -> Text { "{letter(move.peg)} {move.to.x + 1},{move.to.y + 1}" }
 
 // Writes a count of tenths as a decimal.
 pub fn decimal(tenths: Int) -> Text { "{tenths / 10}.{tenths % 10}" }

@@ -1,0 +1,25 @@
+// The moves that are counted, in the order that they were made.
+import ./field { Move }
+import ./game
+import ./words { move_name, short_move_name }
+
+pub view MoveList() {
+  // `follow` keeps the latest move in view. Its value is fixed, since a change would jump to the
+  // end.
+  <div id="move-list" follow={0}>
+    if game.round.played.is_empty() { <p>"Your moves will be listed here."</p> }
+    // Safari doesn't tell a screen reader that a list with no markers is one, unless it has the
+    // role.
+    <ol role="list" aria-label="Your moves">
+      for at, move in game.round.played key at { <ListedMove at={at} move={move}/> }
+    </ol>
+  </div>
+}
+
+view ListedMove(at: Size, move: Move) {
+  <li>
+    <span class="ordinal">"{at + 1}"</span>
+    <span class="short" aria-hidden="true">{short_move_name(move)}</span>
+    <span class="sr-only">{move_name(move)}</span>
+  </li>
+}
