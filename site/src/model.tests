@@ -80,3 +80,23 @@ pub fn misses(site: Campsite, pegs: [Hole]) -> List<F64> {
 pub fn is_solved(site: Campsite, pegs: [Hole]) -> Bool {
   misses(site, pegs).all(miss => miss <= 0.2 + slack)
 }
+
+// The moves that are left once one is struck out, less any that then goes nowhere.
+pub fn left_after_strike(site: Campsite, moves: [Move], struck: Int) -> List<Move> {
+  var left = List<Move>()
+  for at, move in moves {
+    hole = left.last_where(earlier => earlier.peg == move.peg)?.to else site.pegs[move.peg]
+    if at != struck and move.to != hole { left.push(move) }
+  }
+
+  left
+}
+
+// The first move that couldn't be made if the one at `struck` never had been.
+pub fn first_blocked(site: Campsite, moves: [Move], struck: Int) -> Int? {
+  for at in struck + 1..moves.size {
+    if not is_allowed(site, moved(site.pegs, moves[..struck] + moves[struck + 1..=at])) { return at }
+  }
+
+  none
+}

@@ -2,6 +2,7 @@
 import ./field { Move }
 import ./pitch { Pitch, Refusal, can_follow }
 import ./puzzle { leads_to }
+import ./shape { Shape }
 
 // `played` has the moves that led to `pitch`.
 pub type Round { pub readonly pitch: Pitch, pub readonly played: List<Move> }
@@ -36,5 +37,26 @@ pub fn Round.play(edit self, move: Move) -> Refusal? {
   if @pitch.pegs[move.peg] == move.to { return none }
   if @pitch.make(move) is some(refusal) { return refusal }
   @played.push(move)
+  none
+}
+
+// Why a move can't be struck out. Without the one at `struck`, the one at `blocked` would be
+// refused. `shape` is the one that it would have given.
+pub data Snag { struck: Size, blocked: Size, refusal: Refusal, shape: Shape }
+
+// Takes a move off the list, or else changes nothing and says why not. The others are played again
+// from the start, since a list that couldn't have been played might beat par.
+pub fn Round.strike(edit self, start: Pitch, struck: Size) -> Snag? {
+  require struck < @played.size
+
+  var rest = Round(start)
+  for at, move in @played {
+    if at == struck { continue }
+    if rest.play(move) is some(refusal) {
+      return Snag { struck, blocked: at, refusal, shape: rest.pitch.shape_after(move) }
+    }
+  }
+
+  self = rest
   none
 }
