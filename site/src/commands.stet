@@ -47,6 +47,14 @@ pub fn perform(chosen: Action) {
   }
 }
 
+// Returns false if the strike is refused, and then a held peg stays in the hand.
+pub fn strike_out(at: Size) -> Bool {
+  if not game.strike(at) { return false }
+  hand.put_back()
+  if game.is_solved { sound.chime() }
+  true
+}
+
 pub fn press(event: KeyEvent) {
   available = all.filter(command => is_available(command.id))
   chosen = @listener.press(event, available) else return

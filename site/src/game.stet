@@ -8,7 +8,7 @@ import ./hike_log
 import ./logbook
 import ./par { par_of }
 import ./puzzle { Puzzle }
-import ./round { Round }
+import ./round { Round, Snag }
 import ./stop { Request, Stop, draw }
 
 // How much of the next move has been given away. A hint that would cost a star is `offered` first.
@@ -35,6 +35,9 @@ pub var history = undo.History<Round>.new()
 
 // The latest move, if it was refused.
 pub var refused: Move? = none
+
+// Why the latest strike couldn't be done, while the status line says so.
+pub var snag: Snag? = none
 
 pub var hint_level = HintLevel.nothing
 pub live hint = if @hint_level is :peg | :hole { suggest(@puzzle, @round) } else { none }
@@ -76,8 +79,22 @@ pub fn open_requested() {
 
 pub fn play(move: Move) {
   before = copy @round
-  @refused = if @round.play(move) is none { none } else { move }
-  if @round == before { return }
+  forget_refusal()
+  if @round.play(move) is not none { @refused = move }
+  if @round != before { finish_step(before) }
+}
+
+// Returns false if the strike is refused.
+pub fn strike(at: Size) -> Bool {
+  before = copy @round
+  @snag = @round.strike(@puzzle.start, at)
+  if @snag is not none { return false }
+  finish_step(before)
+  true
+}
+
+// Makes a change to the round one step for Undo, and saves the result if it has won.
+fn finish_step(take before: Round) {
   clear_remarks()
   @history.record(before)
   if not @puzzle.is_solved_by(@round.pitch) { return }
@@ -114,7 +131,10 @@ pub fn ask_for_hint() {
   @hint_level = if @hint_level is :nothing | :offered { :peg } else { :hole }
 }
 
-pub fn forget_refusal() { @refused = none }
+pub fn forget_refusal() {
+  @refused = none
+  @snag = none
+}
 
 // A refusal, a hint or the offer of one is about one position, and goes when that changes.
 fn clear_remarks() {

@@ -65,6 +65,7 @@ pub fn nudge(east: Int, south: Int) {
 // With no hole to aim at, the peg hovers over its own.
 fn aim(hole: Hole?) {
   move = @held else return
+  game.forget_refusal()
   @held = Move { ..move, to: hole else game.round.pitch.pegs[move.peg] }
 }
 

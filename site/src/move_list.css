@@ -21,3 +21,4 @@ li {
 
 .ordinal { color: var(--lantern); font-size: 0.7rem }
 .short { flex: 1; color: var(--cream) }
+li button { flex: none; width: 2rem; height: 100%; min-height: 0; padding: 0; border: 0; border-radius: inherit; outline-offset: -2px }

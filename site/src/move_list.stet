@@ -1,4 +1,6 @@
-// The moves that are counted, in the order that they were made.
+// The moves that are counted, in order, each with a button that strikes it out.
+import icons { Icon }
+import ./commands
 import ./field { Move }
 import ./game
 import ./words { move_name, short_move_name }
@@ -20,6 +22,22 @@ view ListedMove(at: Size, move: Move) {
   <li>
     <span class="ordinal">"{at + 1}"</span>
     <span class="short" aria-hidden="true">{short_move_name(move)}</span>
-    <span class="sr-only">{move_name(move)}</span>
+    <span id="move-{at}" class="sr-only">{move_name(move)}</span>
+    <button
+      id="strike-{at}"
+      aria-label="Strike out move {at + 1}"
+      aria-describedby="move-{at}"
+      on.click={strike_out(at)}
+      // The focus stays in the list, so a held key would otherwise strike out move after move.
+      on.keydown.enter={if event.repeat { event.prevent_default() }}
+    >
+      <Icon name={icons.x}/>
+    </button>
   </li>
+}
+
+fn strike_out(at: Size) {
+  if not commands.strike_out(at) { return }
+  left = game.round.moves()
+  Window.focus(if left == 0 { "undo" } else { "strike-{min(at, left - 1)}" })
 }

@@ -1,5 +1,5 @@
 import test_tabs { BoundingBox, BrowserTab, css, open_tab }
-import ./player { listed, play, press_keys, text }
+import ./player { click_hole, is_peg_in, listed, play, press_keys, text }
 
 with test_tabs
 
@@ -52,4 +52,145 @@ test "nothing shifts as the list grows, and it keeps the latest move in view" {
   expect_moves(tab, "D3,8 D3,7 ".repeat(15).trim())
   expect fixtures(tab) == after_one and not tab.overflows_horizontally(css("html"))
   expect is_in_view(tab, 30) and not is_in_view(tab, 1)
+}
+
+fn strike(tab: BrowserTab, number: Int) { tab.click("Strike out move {number}") }
+
+test "a strike takes back an early move alone, as one step for Undo and Redo" {
+  set_time_limit(120s)
+  tab = open_tab("/?site=3")
+  play(tab, "D3,8 A2,1 C9,7")
+  strike(tab, 1)
+  expect_moves(tab, "C9,7")
+  expect is_peg_in(tab, "D", (1, 7)) and is_peg_in(tab, "C", (8, 6))
+  expect text(tab, ".pole-gauge dd") == "2.0 paces off | 0.4 paces off"
+  tab.click("Undo")
+  expect_moves(tab, "D3,8 C9,7")
+  expect is_peg_in(tab, "D", (2, 7))
+  tab.click("Redo")
+  expect_moves(tab, "C9,7")
+
+  // Striking out the winning move takes the win back, but not the best.
+  play(tab, "A2,1")
+  expect tab.count(css(".award .earned")) == 3 and tab.is_visible("Next site")
+  strike(tab, 2)
+  expect is_peg_in(tab, "A", (4, 1)) and text(tab, "#par") == "Best 2 · Par 2"
+  expect tab.count(css(".award")) == 0 and not tab.is_visible("Next site")
+  play(tab, "D3,8")
+  expect_moves(tab, "C9,7 D3,8")
+}
+
+test "a strike that leaves a win makes it a shorter one, which is saved" {
+  set_time_limit(120s)
+  tab = open_tab("/?site=1")
+  play(tab, "B9,2 B10,2")
+  expect tab.count(css(".award .earned")) == 2 and text(tab, "#par") == "Best 2 · Par 1"
+  strike(tab, 1)
+  expect is_peg_in(tab, "B", (9, 1))
+  expect text(tab, "#status") == "Supper is served! That took 1 move, right on par."
+  expect tab.count(css(".award .earned")) == 3 and text(tab, "#par") == "Best 1 · Par 1"
+  tab.click("Undo")
+  expect text(tab, "#status") == "Supper is served! That took 2 moves, and par is 1."
+  expect text(tab, "#par") == "Best 1 · Par 1"
+  tab.reload()
+  expect text(tab, "#total") == "3 of 36 stars"
+}
+
+test "a strike can win a leg, and isn't help" {
+  set_time_limit(120s)
+  tab = open_tab("/?hike=7&leg=1")
+  play(tab, "B9,7 A6,1 C1,8")
+  expect text(tab, ".pole-gauge dd") == "0.3 paces off | 0.3 paces off"
+  tab.click("Hint")
+  strike(tab, 1)
+  expect is_peg_in(tab, "B", (9, 7))
+  expect text(tab, "#status") == "Supper is served! That took 2 moves, right on par."
+  expect text(tab, "#par") == "Best 2 · Par 2" and text(tab, "#hike-total") == "3 of 12 stars"
+  expect tab.is_visible("Leg 1, 3 of 3 stars") and tab.count(css(".helped")) == 0
+}
+
+test "a win that the list only passes through isn't one" {
+  set_time_limit(120s)
+  tab = open_tab("/?hike=7&leg=1")
+  play(tab, "B9,7 A6,1 C1,8 A6,3")
+  strike(tab, 1)
+  expect_moves(tab, "A6,1 C1,8 A6,3")
+  expect tab.count(css(".award")) == 0 and text(tab, "#par") == "Par 2"
+  strike(tab, 3)
+  expect text(tab, "#par") == "Best 2 · Par 2"
+}
+
+test "a move that's left going nowhere goes in the same step" {
+  set_time_limit(120s)
+  tab = open_tab("/?site=3")
+  play(tab, "D3,8 C9,7 D2,8")
+  strike(tab, 1)
+  expect_moves(tab, "C9,7")
+  tab.click("Undo")
+  expect_moves(tab, "D3,8 C9,7 D2,8")
+  strike(tab, 3)
+  expect_moves(tab, "D3,8 C9,7")
+  expect is_peg_in(tab, "D", (2, 7))
+}
+
+// Leaves a held peg, a refusal or a hint at the third campsite, and gives the way to see it.
+fn leave_remark(tab: BrowserTab) -> Text {
+  remark = each(".peg[aria-pressed=true]", ".overstrained", ".hint")
+  match remark {
+    ".overstrained" => play(tab, "D11,9")
+    ".hint" => tab.click("Hint")
+    else => click_hole(tab, (1, 7))
+  }
+
+  expect tab.count(css(remark)) > 0
+  css(remark)
+}
+
+test "a strike puts back a held peg, and clears a refusal or a hint" {
+  set_time_limit(120s)
+  tab = open_tab("/?site=3")
+  play(tab, "C9,7 A3,1")
+  remark = leave_remark(tab)
+  strike(tab, 2)
+  expect tab.count(remark) == 0 and text(tab, "#status").starts_with("Drag a peg")
+}
+
+test "a strike that would overstrain a rope changes nothing but the status line" {
+  set_time_limit(120s)
+  tab = open_tab("/?site=3")
+  tab.set_reduced_motion(true)
+  play(tab, "C9,7 A1,2 B10,3")
+  tab.click("Undo")
+  remark = leave_remark(tab)
+  (status, screen, marks) = (text(tab, "#status"), tab.screen(), tab.count(remark))
+  strike(tab, 1)
+  reason = "Move 1 must stay, or move 2 would overstrain the rope from peg A to the sun knot."
+  expect tab.screen() == screen.replace(status, reason) and text(tab, ".refused #status") == reason
+  expect tab.count(remark) == marks and tab.is_focused("Strike out move 1")
+  tab.click("Redo")
+  expect_moves(tab, "C9,7 A1,2 B10,3")
+  expect text(tab, "#status").starts_with("Drag a peg")
+}
+
+test "the reason for a refused strike gives way to whatever the player does next" {
+  set_time_limit(120s)
+  (keys, opening) = each(("right", "Not there."), ("enter", "Refused."), ("h", "The camper"))
+  tab = open_tab("/?site=3")
+  play(tab, "C9,7 A1,2")
+  tab.focus(css("#peg-3"))
+  press_keys(tab, "right right right right right right right right down")
+  strike(tab, 1)
+  expect text(tab, "#status").starts_with("Move 1 must stay")
+  tab.press_in(css("#peg-3"), keys)
+  expect text(tab, "#status").starts_with(opening)
+}
+
+test "par can't be beaten by striking out the move that let two pegs trade places" {
+  set_time_limit(120s)
+  tab = open_tab("/?site=8")
+  play(tab, "A7,6 B11,2 A1,3")
+  strike(tab, 1)
+  expect text(tab, "#status") == "Move 1 must stay, or move 2 would land on peg A."
+  expect_moves(tab, "A7,6 B11,2 A1,3")
+  expect text(tab, "#par") == "Best 3 · Par 3" and tab.is_visible("Next site")
 }

@@ -9,8 +9,8 @@
 }
 
 #status { flex: 1; margin: 0; color: var(--cream); line-height: 1.35; text-align: center }
-.refused { background: #ff506326; box-shadow: inset 0 0 0 1px #ff506380 }
 .solved { background: #ffcf6e22; box-shadow: inset 0 0 0 1px #ffcf6e90 }
+.refused { background: #ff506326; box-shadow: inset 0 0 0 1px #ff506380 }
 .award { display: flex; font-size: 1.6rem }
 
 /* There's room for three lines, so that the buttons below don't jump. */

@@ -4,10 +4,12 @@ import ./game
 import ./hand
 import ./puzzle { stars_for_win }
 import ./stars { Stars }
-import ./words { explain, hole_name, letter, verdict }
+import ./words { explain, explain_snag, hole_name, letter, verdict }
 
 live message = {
-  if hand.attempt is some(move) and hand.refusal is some(refusal) {
+  if game.snag is some(snag) {
+    explain_snag(snag, game.puzzle)
+  } else if hand.attempt is some(move) and hand.refusal is some(refusal) {
     opening = if hand.held is none { "Refused." } else { "Not there." }
     "{opening} {explain(refusal, game.puzzle, game.round.pitch.shape_after(move))}"
   } else if hand.held is some(move) {
@@ -38,7 +40,9 @@ fn hint_message(move: Move) -> Text {
 }
 
 pub view Status() {
-  <div class="banner" class.refused={hand.refusal is not none} class.solved={game.is_solved}>
+  is_refusal = hand.refusal is not none or game.snag is not none
+
+  <div class="banner" class.refused={is_refusal} class.solved={game.is_solved}>
     if game.is_solved {
       <div class="award">
         <Stars count={stars_for_win(game.round.moves(), game.par, game.is_helped)}/>

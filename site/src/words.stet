@@ -4,6 +4,7 @@ import ./field { Hole, Move, Wind }
 import ./marks { Mark }
 import ./pitch { Refusal }
 import ./puzzle { Puzzle }
+import ./round { Snag }
 import ./shape { Shape }
 
 pub fn letter(peg: Int) -> Text { "{Char(u8('A' + peg))}" }
@@ -71,4 +72,18 @@ pub fn explain(refusal: Refusal, puzzle: Puzzle, shape: Shape) -> Text {
       "{rope_name(puzzle, worst)} would stretch to {length} paces, and its limit is {decimal(worst.limit)}.{others}"
     }
   }
+}
+
+// This is kept short, since after a win it shares the status line with the stars and "Next site".
+pub fn explain_snag(snag: Snag, puzzle: Puzzle) -> Text {
+  fault = match snag.refusal {
+    :occupied(peg) => "land on peg {letter(peg)}"
+    :overstrained(ropes) => {
+      worst = snag.shape.tightest(ropes) else panic("a refusal names at least one rope")
+      rope = rope_name(puzzle, worst)
+      "overstrain {rope[..1].lower_ascii()}{rope[1..]}"
+    }
+  }
+
+  "Move {snag.struck + 1} must stay, or move {snag.blocked + 1} would {fault}."
 }
