@@ -19,7 +19,7 @@ The round's moves are listed under the four buttons, and any of them can be stru
 - A strike that leaves the puzzle solved is a win in the moves that are left, and chimes and is saved like any other. Only where the list ends counts, and not a win that it passes on the way.
 - A strike is free, isn't help, and is one step for Undo and Redo. It puts back a held peg, and clears a refusal, a hint or the offer of one.
 - The focus goes to the move that takes the struck one's number, or else to the last, or else to Undo. Holding Enter down strikes once.
-- The list has a fixed height and scrolls. It keeps the latest move in view, unless it's been scrolled back.
+- The list has a fixed height and scrolls. A new move is brought into view, and a strike leaves the list where it's scrolled to.
 
 ## Hikes
 

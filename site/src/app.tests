@@ -1,5 +1,5 @@
 import test_tabs { BrowserTab, css, open_tab }
-import ./player { carry, press_keys, text }
+import ./player { carry, press_keys, tab_to, text }
 
 with test_tabs
 
@@ -111,16 +111,6 @@ test "at any size on its side, so can each thing that the status line says" {
   expect_in_view(tab, width, height)
 }
 
-// Presses Tab until the target has the focus.
-fn tab_to(tab: BrowserTab, target: Str) {
-  for _ in 0..60 {
-    if tab.is_focused(target) { return }
-    tab.press("tab")
-  }
-
-  panic("Tab never gets there")
-}
-
 test "a hike can be played by keyboard, on a phone either way up" {
   set_time_limit(120s)
   (width, height) = each((340, 600), (640, 360))
@@ -152,6 +142,12 @@ test "the help explains hikes, and what their hints cost" {
   tab.click("How to play")
   expect text(tab, ".help").contains("A hike is four campsites")
   expect text(tab, ".help").contains("On a hike, a hint costs the third star")
+}
+
+test "the help explains striking out a move" {
+  tab = open_tab("/")
+  tab.click("How to play")
+  expect text(tab, ".help").contains("Strike out a wasted move")
 }
 
 test "a knot fits inside its pole's ring just when it's within a fifth of a pace" {

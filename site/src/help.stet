@@ -22,6 +22,10 @@ pub view Help() {
       " or take up to twice par for two. Undo is free, and so are hints on the trail and in the wild."
     </p>
     <p>
+      <strong>"Strike out a wasted move"</strong>
+      " with the cross beside it in your list of moves, even after a win. It's free, and Undo brings it back. The other moves stay, apart from one that's left going nowhere. They have to be playable in order, so you can't strike out a move that a later one needs."
+    </p>
+    <p>
       <strong>"A hike is four campsites that climb from par 2 to par 5."</strong>
       " On leg 3 the order of your moves matters, and on leg 4 some peg has to move twice. Play them in any order, and win all four to finish the hike. This browser keeps each leg's best and stars."
     </p>
@@ -30,7 +34,7 @@ pub view Help() {
       " so you'll be asked twice. That leg is then marked as helped for good, and earns two stars at most. Once a leg has three stars, its hints are free."
     </p>
     <h3>"Keys"</h3>
-    <p>"Tab to a peg, carry it with the arrow keys, and put it down with Enter."</p>
+    <p>"Tab to a peg, carry it with the arrow keys, and put it down with Enter. To strike out a move, Tab to its cross and press Enter."</p>
     <shortcuts.Sheet commands={commands.all}/>
     <footer>
       <button class="primary" on.click={commands.close_help()}>"Back to the picnic"</button>

@@ -5,13 +5,27 @@ import ./field { Move }
 import ./game
 import ./words { move_name, short_move_name }
 
+// In pixels, and past the end of any list.
+const far_down = 1_000_000_000
+
 pub view MoveList() {
-  // `follow` keeps the latest move in view. Its value is fixed, since a change would jump to the
-  // end.
-  <div id="move-list" follow={0}>
+  var shown = List<Move>()
+
+  // The `follow` attribute won't do, since it jumps to the end as Tab nears it, hiding the focus.
+  task show_new_move {
+    restart on game.round.played
+
+    played = game.round.played
+    if played.size > @shown.size and played.last() != @shown.last() {
+      Window.scroll("move-list", 0, far_down)
+    }
+
+    @shown = played
+  }
+
+  <div id="move-list" tabindex="-1">
     if game.round.played.is_empty() { <p>"Your moves will be listed here."</p> }
-    // Safari doesn't tell a screen reader that a list with no markers is one, unless it has the
-    // role.
+    // Without the role, Safari doesn't tell a screen reader that a list with no markers is one.
     <ol role="list" aria-label="Your moves">
       for at, move in game.round.played key at { <ListedMove at={at} move={move}/> }
     </ol>

@@ -1,5 +1,5 @@
-import test_tabs { BoundingBox, BrowserTab, css, open_tab }
-import ./player { click_hole, is_peg_in, listed, play, press_keys, text }
+import test_tabs { BoundingBox, BrowserTab, css, open_blank_tab, open_tab }
+import ./player { click_hole, is_peg_in, listed, play, press_keys, tab_to, text }
 
 with test_tabs
 
@@ -40,7 +40,7 @@ fn fixtures(tab: BrowserTab) -> List<BoundingBox> {
   tab.bounding_boxes(css("#board, .banner, .buttons button, nav"))
 }
 
-test "nothing shifts as the list grows, and it keeps the latest move in view" {
+test "nothing shifts as the list grows, the latest move is in view, and all can be reached" {
   set_time_limit(240s)
   (width, height) = each((1280, 800), (390, 844), (844, 390))
   tab = open_tab("/?site=3")
@@ -52,6 +52,21 @@ test "nothing shifts as the list grows, and it keeps the latest move in view" {
   expect_moves(tab, "D3,8 D3,7 ".repeat(15).trim())
   expect fixtures(tab) == after_one and not tab.overflows_horizontally(css("html"))
   expect is_in_view(tab, 30) and not is_in_view(tab, 1)
+
+  for number in 1..=30 {
+    tab_to(tab, "Strike out move {number}")
+    expect is_in_view(tab, number)
+  }
+
+  strike(tab, 2)
+  moves = "D3,8 D3,7 ".repeat(14).trim()
+  expect_moves(tab, moves)
+  expect is_peg_in(tab, "D", (2, 6)) and is_in_view(tab, 2) and tab.is_focused("Strike out move 2")
+  tab.click("Restart")
+  expect_moves(tab, "")
+  tab.click("Undo")
+  expect_moves(tab, moves)
+  expect fixtures(tab) == after_one
 }
 
 fn strike(tab: BrowserTab, number: Int) { tab.click("Strike out move {number}") }
@@ -193,4 +208,79 @@ test "par can't be beaten by striking out the move that let two pegs trade place
   expect text(tab, "#status") == "Move 1 must stay, or move 2 would land on peg A."
   expect_moves(tab, "A7,6 B11,2 A1,3")
   expect text(tab, "#par") == "Best 3 · Par 3" and tab.is_visible("Next site")
+}
+
+test "by keyboard, a strike withdraws the offer of a hint, and the focus stays near" {
+  set_time_limit(120s)
+  tab = open_tab("/?hike=7&leg=2")
+  warning = "A hint here costs the third star. Ask again to take it."
+  tab_to(tab, css("#peg-0"))
+  press_keys(tab, "left left up enter tab tab down down enter h")
+  expect_moves(tab, "A5,2 C2,8")
+  expect text(tab, "#status") == warning
+  tab_to(tab, "Strike out move 2")
+  tab.press("enter")
+  expect is_peg_in(tab, "C", (1, 5)) and tab.is_focused("Strike out move 1")
+  tab.press("h")
+  expect text(tab, "#status") == warning and tab.count(css(".hint")) == 0
+  tab.press("space")
+  expect_moves(tab, "")
+  expect is_peg_in(tab, "A", (6, 2)) and tab.is_focused("Undo")
+}
+
+test "holding Enter strikes out one move, even if that takes the focus to Undo" {
+  set_time_limit(120s)
+  (keys, left) = each(("right enter up enter", "D3,7"), ("right enter", ""))
+  tab = open_tab("/?site=3")
+  tab.focus(css("#peg-3"))
+  press_keys(tab, keys)
+  tab_to(tab, "Strike out move 1")
+  tab.key_down("enter")
+  tab.key_repeat("enter")
+  tab.key_up("enter")
+  expect_moves(tab, left)
+}
+
+test "the list keeps the focus when a shortcut takes its move away" {
+  tab = open_tab("/?site=3")
+  tab.focus(css("#peg-3"))
+  press_keys(tab, "right enter")
+  tab_to(tab, "Strike out move 1")
+  tab.press("ctrl+z")
+  expect tab.is_focused(css("#move-list"))
+}
+
+test "on a phone, a tap strikes, and a refusal after a win shifts nothing" {
+  set_time_limit(120s)
+  (width, height) = each((390, 844), (844, 390))
+  tab = open_blank_tab()
+  tab.add_touch_screen()
+  tab.resize(width, height)
+  tab.visit("/?site=3")
+  tab.focus(css("#peg-2"))
+  press_keys(tab, "left enter up up enter")
+  tab.focus(css("#peg-0"))
+  press_keys(tab, "left left left up enter")
+  tab.tap("Strike out move 1")
+  expect text(tab, "#status") == "Supper is served! That took 2 moves, right on par."
+  before = fixtures(tab)
+  tab.tap("Strike out move 1")
+  expect text(tab, "#status").starts_with("Move 1 must stay") and fixtures(tab) == before
+}
+
+test "a long reason fits beside the stars on a phone, without the status line growing" {
+  set_time_limit(120s)
+  tab = open_tab("/?site=12")
+  tab.set_reduced_motion(true)
+  play(tab, "A4,2 C10,6 D7,9 B9,1 E5,9")
+  for (width, height) in [(390, 844), (360, 740), (844, 390), (667, 375)] {
+    tab.resize(width, height)
+    tab.click("Undo")
+    tab.click("Redo")
+    before = tab.bounding_box(css(".banner")).height
+    strike(tab, 1)
+    expect text(tab, "#status")
+      == "Move 1 must stay, or move 2 would overstrain the rope from the moon knot to the heart knot."
+    expect tab.bounding_box(css(".banner")).height == before
+  }
 }

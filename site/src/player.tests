@@ -69,6 +69,16 @@ pub fn press_keys(tab: BrowserTab, keys: Str) {
   for key in keys.split(' ') { tab.press(key) }
 }
 
+// Presses Tab until the target has the focus.
+pub fn tab_to(tab: BrowserTab, target: Str) {
+  for _ in 0..60 {
+    if tab.is_focused(target) { return }
+    tab.press("tab")
+  }
+
+  panic("Tab never gets there")
+}
+
 pub fn text(tab: BrowserTab, selector: Str) -> Text { tab.texts(css(selector)).join(" | ") }
 
 // The list of moves as it's drawn, in the form that `play` takes.

@@ -39,3 +39,13 @@ test "Mute silences them all, even from another tab, until it's turned off" {
   tab.click("Mute")
   expect notes_heard(tab) == [2, 4, 5]
 }
+
+test "a strike chimes just when it leaves a win" {
+  tab = open_tab("/")
+  _ = notes_heard(tab)
+  before = Speaker.play.calls.size
+  for _ in 0..2 {
+    tab.click("Strike out move 1")
+    expect Speaker.play.calls.size == before + 5
+  }
+}

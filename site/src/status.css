@@ -17,6 +17,9 @@
 @media (max-width: 799px) {
   .banner { min-height: 4.3rem; font-size: 0.85rem }
   .award { font-size: 1.1rem }
+
+  /* After a win, the reason for a refused strike may need a fourth. */
+  .refused.solved #status { font-size: 0.75rem; line-height: 1.2 }
 }
 
 /* Beside the board there's room for five lines, and a win's stars and link go on a row of their own. */
