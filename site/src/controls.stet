@@ -30,7 +30,11 @@ pub view Controls() {
 }
 
 view Control(does: Action, icon: icons.Drawing, label: Str) {
-  <button id={does.name} disabled={not commands.is_available(does)} on.click={commands.perform(does)}>
+  <button
+    id={does.name}
+    disabled={not commands.is_available(does)}
+    on.click={commands.perform(does)}
+  >
     <Icon name={icon}/>{label}
   </button>
 }

@@ -34,7 +34,9 @@ pub view Help() {
       " so you'll be asked twice. That leg is then marked as helped for good, and earns two stars at most. Once a leg has three stars, its hints are free."
     </p>
     <h3>"Keys"</h3>
-    <p>"Tab to a peg, carry it with the arrow keys, and put it down with Enter. To strike out a move, Tab to its cross and press Enter."</p>
+    <p>
+      "Tab to a peg, carry it with the arrow keys, and put it down with Enter. To strike out a move, Tab to its cross and press Enter."
+    </p>
     <shortcuts.Sheet commands={commands.all}/>
     <footer>
       <button class="primary" on.click={commands.close_help()}>"Back to the picnic"</button>

@@ -95,7 +95,9 @@ pub fn left_after_strike(site: Campsite, moves: [Move], struck: Int) -> List<Mov
 // The first move that couldn't be made if the one at `struck` never had been.
 pub fn first_blocked(site: Campsite, moves: [Move], struck: Int) -> Int? {
   for at in struck + 1..moves.size {
-    if not is_allowed(site, moved(site.pegs, moves[..struck] + moves[struck + 1..=at])) { return at }
+    if not is_allowed(site, moved(site.pegs, moves[..struck] + moves[struck + 1..=at])) {
+      return at
+    }
   }
 
   none

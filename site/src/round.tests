@@ -1,5 +1,5 @@
 import random
-import ./field { Hole, all_holes }
+import ./field { all_holes }
 import ./hammock { hammock, west_rope }
 import ./model
 import ./trail { campsites }
