@@ -51,6 +51,7 @@ tested claim @puzzle.start.pegs == @campsite.pegs and @puzzle.plan == @campsite.
 tested claim @round.pitch.web == @puzzle.start.web and @round.pitch.wind == @campsite.wind
 tested claim @puzzle.start.after(@round.played) == @round.pitch
 tested claim if @refused is some(move) { @round.pitch.refusal(move) is not none }
+tested claim if @snag is some(shown) { shown.blocked < @round.moves() }
 
 // No hint shows before it's been paid for.
 tested claim if @hint is not none { not @hint_costs_a_star }

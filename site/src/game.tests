@@ -4,7 +4,7 @@ import test_tabs { BrowserTab, css, open_tab }
 import ./field { Hole, all_holes }
 import ./leg { Leg }
 import ./model { Spot }
-import ./player { carry, is_peg_in, text }
+import ./player { carry, is_peg_in, listed, text }
 import ./words { letter }
 
 // `selector` picks a kind of element, and `inner` something inside the one at this index.
@@ -71,24 +71,26 @@ fn expect_marks(tab: BrowserTab, site: Campsite, pegs: [Hole]) {
   }
 }
 
-data Position { pegs: List<Hole>, moves: Int = 0 }
+data Position { pegs: List<Hole>, moves: List<Move> = [] }
 
 fn expect_position(tab: BrowserTab, site: Campsite, position: Position) {
   for peg, hole in position.pegs { expect is_peg_in(tab, letter(peg), (hole.x, hole.y)) }
-  expect text(tab, "#moves") == "{position.moves}"
+  expect text(tab, "#moves") == "{position.moves.size}"
+  expect listed(tab)
+    == position.moves.map(move => "{letter(move.peg)}{move.to.x + 1},{move.to.y + 1}").join(" ")
   expect_shape(tab, site, position.pegs)
   expect_gauges(tab, site, position.pegs)
   expect (tab.count(css(".award")) == 1) == model.is_solved(site, position.pegs)
 }
 
-// Drags a peg to a hole that the model allows, or to one that it doesn't, and gives the layout.
+// Drags a peg to a hole that the model allows, or to one that it doesn't, and gives the move.
 fn drag_at_random(
   tab: BrowserTab,
   site: Campsite,
   pegs: [Hole],
   is_allowed: Bool,
   edit rng: Rng,
-) -> List<Hole> {
+) -> Move {
   peg = rng.below(pegs.size)
   others = all_holes.filter(to => to != pegs[peg])
   open = others.filter(to => model.is_allowed(site, model.moved(pegs, [Move { peg, to }])))
@@ -107,10 +109,11 @@ fn drag_at_random(
   tab.pointer_up()
   expect text(tab, "#status").starts_with("Refused.") == not is_allowed
   expect_marks(tab, site, layout)
-  layout
+  Move { peg, to }
 }
 
-test "the page agrees with the model through moves, refusals, undo and restart" with test_tabs {
+test "the page agrees with the model through moves, refusals, strikes, undo and restart"
+    with test_tabs {
   set_time_limit(120s)
   place = each(Stop.trail(4), :trail(9), :trail(12), :wild(7), :hike(Leg(7, 4)))
   site = place.campsite()
@@ -122,12 +125,25 @@ test "the page agrees with the model through moves, refusals, undo and restart" 
   }
 
   var positions: List<Position> = [Position { pegs: site.pegs }], at = 0
-  for step in "move refuse move undo refuse redo restart undo undo move refuse".split(' ') {
+  steps = "move refuse move undo refuse redo restart undo undo move refuse "
+    + "move strike undo redo undo strike strike"
+  for step in steps.split(' ') {
     now = copy positions[at]
+    var is_refused = step == "refuse"
     match step {
       "move" => {
-        pegs = drag_at_random(tab, site, now.pegs, true, edit rng)
-        positions = positions[..=at] + [Position { pegs, moves: now.moves + 1 }]
+        moves = now.moves + [drag_at_random(tab, site, now.pegs, true, edit rng)]
+        positions = positions[..=at] + [Position { pegs: model.moved(site.pegs, moves), moves }]
+      }
+      "strike" => {
+        struck = rng.below(now.moves.size)
+        tab.click("Strike out move {struck + 1}")
+        is_refused = model.first_blocked(site, now.moves, struck) is not none
+        expect text(tab, "#status").starts_with("Move {struck + 1} must stay") == is_refused
+        if not is_refused {
+          moves = model.left_after_strike(site, now.moves, struck)
+          positions = positions[..=at] + [Position { pegs: model.moved(site.pegs, moves), moves }]
+        }
       }
       "refuse" => _ = drag_at_random(tab, site, now.pegs, false, edit rng)
       "restart" => {
@@ -138,11 +154,7 @@ test "the page agrees with the model through moves, refusals, undo and restart" 
       else => tab.click("Redo")
     }
 
-    at += match step {
-      "refuse" => 0
-      "undo" => -1
-      else => 1
-    }
+    at += if is_refused { 0 } else if step == "undo" { -1 } else { 1 }
 
     expect_position(tab, site, positions[at])
     expect tab.is_disabled("Undo") == (at == 0)
