@@ -4,7 +4,7 @@ A puzzle of elastic ropes. Move a peg, and every knot finds a new balance. Bring
 
     stet run --watch    # Serves the page, and prints its address.
 
-Drag a peg to another hole, or tap the peg and then the hole. From the keyboard, Tab to a peg, carry it with the arrow keys and press Enter. While you hold a peg, the holes that it may go to are lit, and the canopy shows the shape that it would take. Undo is free, and so are hints, except on a hike.
+Drag a peg to another hole, or tap the peg and then the hole. From the keyboard, Tab to a peg, carry it with the arrow keys and press Enter. While you hold a peg, the holes that it may go to are lit, and the canopy shows the shape that it would take. Undo is free, and so is striking a wasted move out of your list. So are hints, except on a hike.
 
 There's a trail of twelve campsites, 9,999 hikes of four, a new wild one each day, and as many random ones as you like. Each has an address that you can send to a friend.
 
@@ -69,6 +69,8 @@ The rules use exact fractions, so rounding never decides one. These are proved f
 | The same pegs and wind give the same shape, whatever the order of moves. | `move_order_never_matters` in pitch.stet |
 | A move is refused just when its hole is taken or it would overstrain a rope. A refusal names the peg that's in the hole, or lists exactly the ropes at fault. | `Pitch.refusal` |
 | A refused move changes nothing. An allowed one moves just that peg, keeps the ropes and wind, and counts as one move if the peg changed holes. | `Pitch.make`, `Round.play` in round.stet |
+| A strike is refused just when the other moves couldn't be played in order. Then the round is unchanged, and the first move that would be refused is found, with its refusal. Otherwise the list is the others, less any that goes nowhere, and the pegs stand where they lead. | `Round.strike` |
+| What a strike leaves is shorter, and could have been played move by move. So it can't be a win that beats par. | `Round.strike`, `no_round_beats_par` in round.stet |
 | A peg that has just been moved may always go back. | `any_move_can_be_taken_back` in pitch.stet |
 | A puzzle has the ropes, limits, wind, pegs, plan and marks that its campsite lists. Once its web is tied, it's refused only if one of those breaks a rule. | campsite.stet, `Pattern.tie` in patterns.stet, `Puzzle.set` in puzzle.stet |
 | Every puzzle's poles come from the layout that its plan reaches, and each move on the way is allowed. No puzzle starts solved. | `Puzzle`, `Pitch.after` |
@@ -110,6 +112,7 @@ The proofs stop here:
 - "Next site" opens the next leg or number, or after eight digits one below 100,000.
 - The round, its list of moves, the puzzle and the campsite that the page holds belong together, which game.stet checks after each event of every page test.
 - All that the page shows and does: the drawing, the marking of ropes, the gauges, the labels, the layout on a phone, dragging, touch, keys, undo, stars, the offer of a hint, the count of finished hikes and saving. game.tests compares the ropes, knots, poles, lit holes and gauges with the model through random play. The wobble after a move is only for show, and is tested to end on the exact shape.
+- The list shows exactly the moves that are counted, and Undo after a strike brings back the pegs, the list and the count. game.tests compares them with the model through random play. move_list.tests covers the focus, the wording of a refused strike and all that it leaves alone, and that nothing shifts as the list grows.
 - A move, a refusal and a win each send their notes to the speaker. No test listens to what the browser makes of them.
 
     stet prove --thorough
@@ -126,6 +129,6 @@ The proofs stop here:
 | Geometry and wording | point, cloth, springs, marks, words |
 | State | game, hand, commands, logbook, hike_log, salvage, sound |
 | The board | board, meadow, weather, picnic, canopy, rigging, pegs, guides |
-| The rest of the page | app, status, controls, gauges, trail_map, stars, help |
+| The rest of the page | app, status, controls, move_list, gauges, trail_map, stars, help |
 
-Of Stet's parts, it uses the look, icons, dialog, tooltips, shortcuts and extra/undo. It leaves out extra/sortable, since pegs go to holes and not into an order, and extra/zoomable, since the whole field always fits and a drag has to move a peg. It leaves out toasts too, since a refusal should stay beside the board for as long as its rope is marked.
+Of Stet's parts, it uses the look, icons, dialog, tooltips, shortcuts and extra/undo. It leaves out extra/sortable, since pegs go to holes and moves keep their order, extra/data_table, since the list of moves has nothing to sort or filter, and extra/zoomable, since the whole field always fits and a drag has to move a peg. It leaves out toasts too, since a refusal should stay beside the board for as long as its rope is marked.
