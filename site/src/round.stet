@@ -85,6 +85,8 @@ pub fn Round.strike(edit self, start: Pitch, struck: Size) -> Snag? {
   var rest = Round(start)
   for at, move in others {
     invariant can_follow(start, others[..at]) and leads_to(start, others[..at], rest.pitch)
+
+    // `play` doesn't list a move that goes nowhere, and leaving one out changes no layout.
     invariant is_round_of(start, rest) and rest.played == going_somewhere(start.pegs, others[..at])
 
     if rest.play(move) is some(refusal) {
@@ -101,5 +103,6 @@ pub proof fn no_round_beats_par(puzzle: Puzzle, round: Round) {
   require is_round_of(puzzle.start, round) and covers_poles(puzzle, round.pitch.shape)
   claim if par_of(puzzle) returns par { round.moves() >= par }
 
+  // Its moves are one of the routes that par is the shortest of.
   prove solves(puzzle, puzzle.start, round.played)
 }
