@@ -60,7 +60,7 @@ As in the wild, none starts bunched up, or with a knot almost over its pole. Cam
 
 ## The rules, and what's proved
 
-The rules use exact fractions, so rounding never decides one. These are proved for every web, wind and layout:
+The rules use exact fractions, so rounding never decides one. A *web* is a campsite's ropes and knots, and a *layout* is where its pegs stand. Its *plan* is the list of moves that was used to place its poles. These are proved for every web, wind and layout:
 
 | Rule | Where, in site/src |
 |-|-|
@@ -69,34 +69,36 @@ The rules use exact fractions, so rounding never decides one. These are proved f
 | The same pegs and wind give the same shape, whatever the order of moves. | `move_order_never_matters` in pitch.stet |
 | A move is refused just when its hole is taken or it would overstrain a rope. A refusal names the peg that's in the hole, or lists exactly the ropes at fault. | `Pitch.refusal` |
 | A refused move changes nothing. An allowed one moves just that peg, keeps the ropes and wind, and counts as one move if the peg changed holes. | `Pitch.make`, `Round.play` in round.stet |
-| A strike is refused just when the other moves couldn't be played in order. Then the round is unchanged, and the first move that would be refused is found, with its refusal. Otherwise the list is the others, less any that goes nowhere, and the pegs stand where they lead. | `Round.strike` |
-| What a strike leaves is shorter, and could have been played move by move. So it can't be a win that beats par. | `Round.strike`, `no_round_beats_par` in round.stet |
+| A strike is refused just when the other moves couldn't be played in order. A refused strike changes nothing, and names the first move that would fail, and why. | `Round.strike` |
+| An allowed strike leaves the other moves, less any that now goes nowhere, and the pegs stand where those lead. Each of them is allowed in its turn, so no strike can beat par. | `Round.strike`, `no_round_beats_par` in round.stet |
 | A peg that has just been moved may always go back. | `any_move_can_be_taken_back` in pitch.stet |
-| A puzzle has the ropes, limits, wind, pegs, plan and marks that its campsite lists. Once its web is tied, it's refused only if one of those breaks a rule. | campsite.stet, `Pattern.tie` in patterns.stet, `Puzzle.set` in puzzle.stet |
+| A puzzle has the ropes, limits, wind, pegs, plan and marked knots that its campsite lists. If its web can be solved, it's turned down only for breaking a rule. | campsite.stet, `Pattern.tie` in patterns.stet, `Puzzle.set` in puzzle.stet |
 | Every puzzle's poles come from the layout that its plan reaches, and each move on the way is allowed. No puzzle starts solved. | `Puzzle`, `Pitch.after` |
 | A puzzle is solved just when each marked knot is within a fifth of a pace of its pole. | `Puzzle.is_solved_by`, `Puzzle.is_over_pole` |
-| Lengths and distances are rounded up to a tenth, and are past a limit just when the rule says so. If any rope is overstrained, so is the one that's picked as tightest. | shape.stet |
+| Lengths and distances are rounded up to a tenth, and a rope reads as past its limit just when it is. If any rope is overstrained, so is the one that's picked as tightest. | shape.stet |
 | Par can always be made, and can never be beaten, using any holes. | `par_of` in par.stet |
-| Every unsolved position that a round's moves have reached has a hint. It moves a peg to another hole, and is never refused. | `suggest` in advice.stet |
+| Every unsolved layout that a player can reach has a hint. It moves a peg to another hole, and is never refused. | `suggest` in advice.stet |
 | Following hints wins from anywhere. It takes par from the start, and the fewest moves wherever one or two can win. | `suggest`, and the three `hints_` lemmas in advice_proofs.stet |
-| Stars go by par as above, and fewer moves never earn fewer. | `stars_for` in puzzle.stet |
+| Par earns three stars, up to twice par earns two, and any longer win earns one. A hint on a hike costs a win its third star, and no other. | `stars_for`, `stars_for_win` in puzzle.stet |
 | Every leg of every hike has the par that it promises, counting wins through any holes. On leg 3 every win in par fails in some other order, and on leg 4 every win in par moves some peg twice. | `leg_campsite` in hike.stet, `keeps_promise` in promise.stet |
-| A helped leg never has three stars, whatever is stored. A hint costs a win its third star, and no other. | `HikeLog.stars_at` in hike_log.stet, `stars_for_win` in puzzle.stet |
-| Adding a win of par or more, or a hint, takes no star, best or mark from any leg. A win leaves its leg with the better best and the most stars, and a hint marks its leg just when that has fewer than three. | `HikeLog.note`, `HikeLog.note_hint` |
-| A hike's first leg that's not yet won is found, and so is the lowest unfinished hike. | `HikeLog.first_unwon`, `HikeLog.trailhead` |
-| A result is recorded only for a round that's won. On the trail, a stored best counts just when it's no shorter than the campsite's plan. Adding a result keeps the better of those that count, and leaves other campsites' alone. | `record` in logbook.stet and hike_log.stet, `Logbook.best_at`, `Logbook.note`, and app.stet |
-| No note is sent to the speaker while Mute is on. | app.stet |
-| A number that's accepted from an address, and the next site after it, always name a campsite that exists. The next site is never a night's campsite. A good `site` or `wild` comes before any `hike`. | stop.stet |
+| A hint marks a leg as helped just when the leg has fewer than three stars. While it has that mark, it never has three. | `HikeLog.note_hint`, `HikeLog.stars_at` in hike_log.stet |
+| No win or hint takes a star or a helped mark from any leg, or makes its best worse. After a win, a leg has the fewest moves and the most stars that it has earned. | `HikeLog.note`, `HikeLog.note_hint` |
+| The search for where to go on hiking finds a hike's first leg that's not yet won, or the lowest unfinished hike. | `HikeLog.first_unwon`, `HikeLog.trailhead` |
+| Only a round that's won can be saved as a result. | `record` in logbook.stet and hike_log.stet, and app.stet |
+| On the trail, a win keeps the better of the old and new results, and leaves other campsites' alone. A saved best is ignored just when it's shorter than the campsite's plan. | `Logbook.note`, `Logbook.best_at` |
+| No sound starts while Mute is on. | app.stet |
+| A number that's accepted from an address, and the next site after it, always name a campsite that exists. "Next site" never gives away any date's "Tonight's site". A good `site` or `wild` comes before any `hike`. | stop.stet |
 
 The proofs stop here:
 
-- They say nothing of a call that panics or never ends, as one would panic if a web overflowed. A web of about 20 points can, and the largest here has 12.
-- The elimination that solves a web's equations isn't proved. Its answer is checked each time that a web is tied, and it's proved that a well-tied web is refused only if that answer is wrong or missing.
-- A wild campsite keeps the rules because each one is checked as it's made, and thrown away if it doesn't. So does a leg, and its promise is checked in the same way. It's proved that this check passes no leg that breaks its promise.
-- They end at the values that the page is given, and don't cover what it draws or which move a gesture makes. Those about recording a result and about Mute cover every handler, and rest on Stet's experimental model of a page.
-- Winning by hints is proved in two parts: within as many hints as the round had moves, a win through the camper's holes or in two moves comes in sight, and from there each hint shortens it.
-- That a result is saved under the right campsite, with the number of moves that were played, is only tested. So is that a leg is marked before its hint shows.
-- They don't cover the browser's storage. If that's full, a mark or a result may last only until a reload, and of two tabs that save within a few milliseconds, one may lose its change.
+- **Saving results and reading them back is only tested.** The rules about stars, bests and helped marks are proved for the results that the page holds. It's only tested that each win is saved, under the right campsite and with the right count, and that a leg is marked before its hint shows.
+- **Storage can lose a result or a helped mark,** and a leg that has lost its mark can earn three stars. That happens if storage is full or blocked, if what's saved is damaged, or if two tabs save within a few milliseconds.
+- **What the page draws, and which move a gesture makes, are only tested.** So is that it gives the rules the right puzzle and list of moves, through Undo, Redo and Restart. The proofs about Mute and about saving only wins do cover the whole page, and rest on Stet's experimental model of one.
+- The trail's saved stars take the length of each campsite's plan as its par. That the two are equal is only tested.
+- The arithmetic that solves a web isn't proved. Its answer is checked each time that a campsite opens, by a check that is proved.
+- Wild campsites and legs are made at random until one passes a check. It's proved that none passes if it breaks a rule or its leg's promise, but only tested that one is always found.
+- Winning by hints is proved in two parts. First, after no more hints than the round had moves, there's a win in two moves, or one through the camper's holes: those where the pegs start, and those of the plan and of one win in par. From there, each hint shortens that win.
+- No proof rules out a crash or an endless search. A web of about 20 pegs and knots can overflow and crash, and the largest here has 12.
 
 ## What's only tested
 
