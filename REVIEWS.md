@@ -27,3 +27,32 @@ Each was seen, and each could be what you want. The worst comes first.
 - Tab puts a held peg back only while a peg has the focus. After a click on a strike that's refused, the peg stays held through Tab.
 - Back to the bare address opens the campsite that was the first unsolved when the page loaded, even if it has since been won. `?hike=7` chooses afresh, so after winning leg 1 there, "Next site" and then Back both show leg 2.
 - At 320 pixels wide, the page is 6 pixels too wide for the window.
+
+## 2027-01-09, a second review, at 2ab89b8
+
+**One bug was found, in how stars are drawn.** None was found in the rules or the saved results. This looked where the first review didn't, on the built and the released page, in Chromium only. Devices and their settings were emulated, and no screen reader was run.
+
+- About 9,700 random events at some 60 campsites, with mouse, finger, pen and keys interleaved, and with resizing, scrolling, Back and changes of campsite in mid-drag. The list, the count, the pegs, wins, bests and helped marks always agreed with each other, and nothing panicked.
+- Hints won in par from the start of all 100,000 random campsites, every night's from 2027 to 2036, and all 39,996 legs. No two poles' rings overlap there, and none is off the board. This ran as native code.
+- The trail's tips, against the layouts that win in par.
+- 29 window sizes, high contrast, large type, three time zones, four locales, Caps Lock and a Russian keyboard.
+- Enter held on Hint and on the last cross, a press on a peg that's half scrolled out of view, Back from another page, storage cleared by another tab, and a browser with no sound.
+
+### The bug
+
+1. **In high contrast, stars that weren't earned look just like those that were.**
+   - Input: turn on forced colors, as a Windows contrast theme does, or emulate `forced-colors: active` in Chromium. In a fresh browser at `?site=1`, move B to 7,2, then 8,2, 9,2 and 10,2.
+   - Right answer: one star, since four moves is more than twice par, and none at campsites 2 to 12, which haven't been played.
+   - What it did: the status line shows three solid stars, all alike, and so does each of campsites 2 to 12, under "1 of 36 stars". So the map doesn't show which campsites are won. Only the current one's stars are right, and in a light theme its number is cream on white, and can't be read.
+   - Hikes are the same. In a dark theme, a helped win at `?hike=7&leg=1` shows three stars for two, and the unplayed legs show three each. The totals and the labels for a screen reader are right.
+
+### For the owner to decide
+
+1. **In a short window under 800 pixels wide, the status line is out of sight until you scroll.** That was so at 683 by 650, which is half a small laptop's screen, and at 768 by 600 and 768 by 500. The whole board shows, but not a refusal's reason, the verdict or "Next site". At `?hike=7&leg=1`, H seems to do nothing, since its warning is below the window, and a second H costs the third star for good. Should the status line fit there, as it does on a sideways phone?
+2. **A peg can hide a marked knot completely.** `?hike=832&leg=4` opens with the sun knot under peg A, so B looks tied to A, and the sun's pole seems to have no knot. In 12 legs and 22 random campsites, a marked knot starts all or mostly under a peg. A peg can cover a pole's emblem too, as at `?wild=20271114`, though the ring still shows.
+3. **A peg ignores a click that comes with no press of a pointer or key,** though it's announced as a button. Some assistive tools may send only that. It was tried by script, and not with such a tool.
+
+### Noticed, and harmless
+
+- With the browser's type set to 24 pixels, the page needs 489 pixels on a phone that has 390.
+- Back from another page can bring back a half-played round, which README.md says is lost. Its results are up to date.
