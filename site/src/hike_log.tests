@@ -134,19 +134,19 @@ test "the trail's results carry over, whatever becomes of the hikes'" {
   expect text(tab, "#total") == "6 of 36 stars" and text(tab, "#hike-total") == "3 of 12 stars"
 }
 
-const warning = "A hint here costs the third star. Ask again to take it."
+pub const warning = "A hint here costs the third star. Ask again to take it."
 
-fn expect_warning(tab: BrowserTab) {
+pub fn expect_warning(tab: BrowserTab) {
   expect text(tab, "#status") == warning and tab.count(css(".hint")) == 0
 }
 
-fn expect_peg_named(tab: BrowserTab) {
+pub fn expect_peg_named(tab: BrowserTab) {
   expect text(tab, "#status").ends_with("next. Ask again to see where.")
   expect tab.count(css("#hinted-peg")) == 1 and tab.count(css("#hinted-hole")) == 0
 }
 
 // The links that are marked as helped.
-fn helped_legs(tab: BrowserTab) -> List<Int> {
+pub fn helped_legs(tab: BrowserTab) -> List<Int> {
   [1, 2, 3, 4].filter(number => tab.count(css(".legs li:nth-child({number}) .helped")) == 1)
 }
 

@@ -1,0 +1,54 @@
+// When a request for a hint takes a leg's third star, and when it only warns.
+import test_tabs { css, open_blank_tab, open_tab, wait }
+import ./hike_log { expect_peg_named, expect_warning, helped_legs, open_leg }
+import ./player { play, press_keys, text }
+
+with test_tabs
+
+test "quick requests only leave the warning showing, so the leg can still earn three stars" {
+  set_time_limit(120s)
+  way = each("three clicks", "double click", "double tap", "keys")
+  tab = open_blank_tab()
+  if way == "double tap" {
+    tab.add_touch_screen()
+    tab.resize(390, 844)
+  }
+
+  tab.visit("/?hike=7&leg=1")
+  tab.set_reduced_motion(true)
+  match way {
+    "three clicks" => for _ in 0..3 {
+      tab.click("Hint")
+      wait(300ms)
+    }
+    "double click" => tab.double_click("Hint")
+    "double tap" => for _ in 0..2 { tab.tap("Hint") }
+    else => press_keys(tab, "h h")
+  }
+
+  expect_warning(tab)
+  expect helped_legs(tab) == []
+  play(tab, "A6,1 C1,8")
+  expect tab.count(css(".award .earned")) == 3
+  for _ in 0..2 {
+    expect text(tab, "#par") == "Best 2 · Par 2" and text(tab, "#hike-total") == "3 of 12 stars"
+    tab.reload()
+  }
+}
+
+test "a later request takes the hint, and a hint that costs nothing answers at once" {
+  set_time_limit(120s)
+  (tab, _) = open_leg(7, 1)
+  tab.click("Hint")
+  wait(600ms)
+  tab.click("Hint")
+  expect_peg_named(tab)
+  expect text(tab, "#status").contains("peg A") and helped_legs(tab) == [1]
+  wait(100ms)
+  tab.click("Hint")
+  expect text(tab, "#status") == "The camper would move peg A to column 6, row 1."
+
+  tab.visit("/?site=3")
+  tab.double_click("Hint")
+  expect text(tab, "#status") == "The camper would move peg C to column 9, row 7."
+}
