@@ -1,6 +1,6 @@
 // When a request for a hint takes a leg's third star, and when it only warns.
-import test_tabs { css, open_blank_tab, open_tab, wait }
-import ./hike_log { expect_peg_named, expect_warning, helped_legs, open_leg }
+import test_tabs { BrowserTab, css, open_blank_tab, open_tab, wait }
+import ./hike_log { expect_peg_named, expect_warning, helped_legs, open_leg, warning }
 import ./player { play, press_keys, text }
 
 with test_tabs
@@ -51,4 +51,45 @@ test "a later request takes the hint, and a hint that costs nothing answers at o
   tab.visit("/?site=3")
   tab.double_click("Hint")
   expect text(tab, "#status") == "The camper would move peg C to column 9, row 7."
+}
+
+table Pause | length: Duration {
+  instant   | 0ms
+  brief     | 300ms
+  too_short | 499ms
+  enough    | 500ms
+  long      | 1m
+}
+
+type Step = click_hint | press_h | mute
+
+fn take_step(tab: BrowserTab, step: Step) {
+  match step {
+    :click_hint => tab.click("Hint")
+    :press_h => tab.press("h")
+    :mute => tab.press("m")
+  }
+}
+
+// This goes only by what the player does and sees.
+test "a leg is marked just by a request at its warning, half a second or more after the last" (
+  steps: List<(Pause, Step)>,
+) {
+  set_time_limit(120s)
+  tab = open_tab("/?hike=7&leg=1")
+  var since_request = 0ms
+  for (pause, step) in steps {
+    wait(pause.length)
+    since_request += pause.length
+    is_request = step is :click_hint | :press_h
+    is_accepted = is_request and text(tab, "#status") == warning and since_request >= 500ms
+    take_step(tab, step)
+    expect helped_legs(tab) == if is_accepted { [1] } else { [] }
+    if is_accepted { return expect_peg_named(tab) }
+    expect tab.count(css(".hint")) == 0 and tab.stored(:local, "hikes") is none
+    if is_request {
+      expect_warning(tab)
+      since_request = 0ms
+    }
+  }
 }
