@@ -38,7 +38,8 @@ As in the wild, none starts bunched up, or with a knot almost over its pole. Cam
 - "Next site" opens the next leg, and then leg 1 of the next hike. Hike 1 follows hike 9,999 and The Big Top.
 - The browser keeps each leg's fewest moves and most stars. They don't count toward the trail's 36.
 - A hint costs a leg its third star. The first request only warns, and a move, a strike, Undo, Redo, Restart or leaving withdraws that offer. Lifting a peg doesn't, and nor does a refusal, since neither is a move.
-- The second request names the peg, and marks the leg as helped for good. A win there earns two stars at most, and its verdict says "with a hint". A leg that already has three stars gives hints freely, and is never marked.
+- While the warning shows, a request that comes less than half a second after the previous one only leaves it showing, by the button or by H. A hint that costs nothing answers every press at once.
+- A later request names the peg, and marks the leg as helped for good. A win there earns two stars at most, and its verdict says "with a hint". A leg that already has three stars gives hints freely, and is never marked.
 
 ## Choices that the brief left open
 

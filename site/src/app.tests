@@ -1,4 +1,4 @@
-import test_tabs { BrowserTab, css, open_tab }
+import test_tabs { BrowserTab, css, open_tab, wait }
 import ./player { carry, press_keys, tab_to, text }
 
 with test_tabs
@@ -126,6 +126,7 @@ test "a hike can be played by keyboard, on a phone either way up" {
   tab.press("h")
   expect text(tab, "#status").starts_with("A hint here costs")
   expect_in_view(tab, width, height)
+  wait(500ms)
   tab.press("h")
   tab_to(tab, css("#peg-1"))
   press_keys(tab, "right up up enter tab left left up enter")

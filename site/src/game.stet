@@ -11,8 +11,12 @@ import ./puzzle { Puzzle }
 import ./round { Round, Snag }
 import ./stop { Request, Stop, draw }
 
-// How much of the next move has been given away. A hint that would cost a star is `offered` first.
-pub type HintLevel = nothing | offered | peg | hole
+// How much of the next move has been given away. A hint that would cost a star is `offered` first,
+// with a warning.
+pub type HintLevel = nothing | offered(last_asked: MonotonicTime) | peg | hole
+
+// Requests that are closer together than this may be a double click, so they don't accept an offer.
+const pause_to_accept = 500ms
 
 // This is chosen once, so that solving it doesn't whisk the player on to the next.
 var default_stop = logbook.first_unsolved()
@@ -123,13 +127,15 @@ pub fn start_over() {
 
 pub fn ask_for_hint() {
   forget_refusal()
-  if @hint_level == :nothing and @hint_costs_a_star {
-    @hint_level = :offered
+  now = Clock.monotonic()
+  is_too_soon = @hint_level is :offered(last_asked) and now - last_asked < pause_to_accept
+  if @hint_costs_a_star and (@hint_level == :nothing or is_too_soon) {
+    @hint_level = :offered(now)
     return
   }
 
   if @stop is :hike(leg) { hike_log.record_hint(leg) }
-  @hint_level = if @hint_level is :nothing | :offered { :peg } else { :hole }
+  @hint_level = if @hint_level is :nothing | :offered(_) { :peg } else { :hole }
 }
 
 pub fn forget_refusal() {

@@ -1,6 +1,6 @@
-import test_tabs { BrowserTab, css, open_tab }
+import test_tabs { BrowserTab, css, open_tab, wait }
 import ./hike { leg_campsite }
-import ./player { play, play_plan, press_keys, text, win_in }
+import ./player { play, play_plan, text, win_in }
 import ./campsite { Campsite }
 
 with test_tabs
@@ -145,6 +145,13 @@ pub fn expect_peg_named(tab: BrowserTab) {
   expect tab.count(css("#hinted-peg")) == 1 and tab.count(css("#hinted-hole")) == 0
 }
 
+// Asks for a hint, reads the warning, and asks again.
+pub fn accept_hint(tab: BrowserTab) {
+  tab.press("h")
+  wait(500ms)
+  tab.press("h")
+}
+
 // The links that are marked as helped.
 pub fn helped_legs(tab: BrowserTab) -> List<Int> {
   [1, 2, 3, 4].filter(number => tab.count(css(".legs li:nth-child({number}) .helped")) == 1)
@@ -159,6 +166,7 @@ test "a warning costs nothing, and three stars make hints free" {
   (tab, site) = open_leg(7, 2)
   tab.click("Hint")
   expect_warning(tab)
+  wait(1s)
   make_first_move(tab, site)
   tab.click("Undo")
   tab.click("Hint")
@@ -182,6 +190,7 @@ test "a move, Undo, Redo, Restart or leaving withdraws the offer of a hint" {
   for step in "Undo Redo Restart move leave reload".words() {
     tab.press("h")
     expect_warning(tab)
+    wait(1s)
     match step {
       "move" => make_first_move(tab, site)
       "leave" => {
@@ -198,6 +207,7 @@ test "a move, Undo, Redo, Restart or leaving withdraws the offer of a hint" {
 
   // A key that's held down doesn't ask twice.
   tab.key_down("h")
+  wait(1s)
   tab.key_repeat("h")
   tab.key_up("h")
   expect_warning(tab)
@@ -207,7 +217,7 @@ test "a move, Undo, Redo, Restart or leaving withdraws the offer of a hint" {
 test "a helped leg stays marked through a reload, and earns two stars for par" {
   set_time_limit(120s)
   (tab, site) = open_leg(7, 3)
-  for _ in 0..2 { tab.click("Hint") }
+  accept_hint(tab)
   expect_peg_named(tab)
   expect tab.is_visible("Leg 3, 0 of 3 stars, helped")
   tab.click("Hint")
@@ -235,7 +245,7 @@ test "a worse win with a hint costs a leg neither its stars nor its best" {
     tab.click("Restart")
   }
 
-  press_keys(tab, "h h")
+  accept_hint(tab)
   win_in(tab, site, 5)
   expect text(tab, "#status") == "Supper is served! That took 5 moves with a hint, and par is 2."
   expect tab.count(css(".award .earned")) == 1 and leg_stars(tab) == [2, 0, 0, 0]
@@ -246,6 +256,7 @@ test "a hint in one tab costs the star in another, unless that has earned it alr
   set_time_limit(120s)
   ((asker, site), (solver, _)) = (open_leg(7, 1), open_leg(7, 1))
   asker.press("h")
+  wait(500ms)
   is_hint_first = each(true, false)
   if is_hint_first { asker.press("h") }
   play_plan(solver, site)
@@ -261,6 +272,7 @@ test "that holds before a tab has heard of the other's save" {
   set_time_limit(120s)
   (tab, site) = open_leg(7, 1)
   tab.press("h")
+  wait(500ms)
   if each(true, false) {
     tab.store(:local, "hikes", `{"legs":{"7-1":{"best":2,"is_helped":false}}}`, is_heard: false)
     tab.press("h")
@@ -279,7 +291,7 @@ test "a mark outlasts damage to its leg's best, and a browser that's full" {
     store_entries(tab, ["\"7-1\":\{\"best\":{each("1", "2.5")},\"is_helped\":true}"])
   } else {
     tab.set_storage_full(true)
-    press_keys(tab, "h h")
+    accept_hint(tab)
     if each(true, false) { tab.set_storage_full(false) }
   }
 

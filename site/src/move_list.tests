@@ -1,4 +1,4 @@
-import test_tabs { BoundingBox, BrowserTab, css, open_blank_tab, open_tab }
+import test_tabs { BoundingBox, BrowserTab, css, open_blank_tab, open_tab, wait }
 import ./player { click_hole, is_peg_in, listed, play, press_keys, tab_to, text }
 
 with test_tabs
@@ -218,6 +218,7 @@ test "by keyboard, a strike withdraws the offer of a hint, and the focus stays n
   press_keys(tab, "left left up enter tab tab down down enter h")
   expect_moves(tab, "A5,2 C2,8")
   expect text(tab, "#status") == warning
+  wait(1s)
   tab_to(tab, "Strike out move 2")
   tab.press("enter")
   expect is_peg_in(tab, "C", (1, 5)) and tab.is_focused("Strike out move 1")

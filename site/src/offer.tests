@@ -1,6 +1,8 @@
 // When a request for a hint takes a leg's third star, and when it only warns.
 import test_tabs { BrowserTab, css, open_blank_tab, open_tab, wait }
-import ./hike_log { expect_peg_named, expect_warning, helped_legs, open_leg, warning }
+import ./hike_log {
+  expect_peg_named, expect_warning, helped_legs, open_leg, store_entries, warning,
+}
 import ./player { play, press_keys, text }
 
 with test_tabs
@@ -51,6 +53,14 @@ test "a later request takes the hint, and a hint that costs nothing answers at o
   tab.visit("/?site=3")
   tab.double_click("Hint")
   expect text(tab, "#status") == "The camper would move peg C to column 9, row 7."
+}
+
+test "a hint that another tab has just paid for answers at once, though the warning is showing" {
+  tab = open_tab("/?hike=7&leg=1")
+  tab.press("h")
+  store_entries(tab, [`"7-1":{"is_helped":true}`])
+  tab.press("h")
+  expect_peg_named(tab)
 }
 
 table Pause | length: Duration {

@@ -16,7 +16,7 @@ live message = {
     holding_message(move)
   } else if game.is_solved {
     verdict(game.round.moves(), game.par, game.is_helped)
-  } else if game.hint_level == :offered {
+  } else if game.hint_level is :offered(_) {
     "A hint here costs the third star. Ask again to take it."
   } else if game.hint is some(move) {
     hint_message(move)
