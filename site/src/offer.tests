@@ -1,7 +1,7 @@
 // When a request for a hint takes a leg's third star, and when it only warns.
 import test_tabs { BrowserTab, css, open_blank_tab, open_tab, wait }
 import ./hike_log {
-  expect_peg_named, expect_warning, helped_legs, open_leg, store_entries, warning,
+  accept_hint, expect_peg_named, expect_warning, helped_legs, open_leg, store_entries, warning,
 }
 import ./player { play, press_keys, text }
 
@@ -61,6 +61,79 @@ test "a hint that another tab has just paid for answers at once, though the warn
   store_entries(tab, [`"7-1":{"is_helped":true}`])
   tab.press("h")
   expect_peg_named(tab)
+}
+
+fn ask_after_a_second(tab: BrowserTab) {
+  wait(1s)
+  tab.click("Hint")
+}
+
+test "a refused move or a lifted peg withdraws the offer, so the next request warns again" {
+  set_time_limit(120s)
+  (tab, _) = open_leg(7, 1)
+  tab.click("Hint")
+  play(tab, "A10,8")
+  expect text(tab, "#status") == "Refused. Peg B is already in that hole."
+  ask_after_a_second(tab)
+  expect_warning(tab)
+
+  tab.click(css("#peg-0"))
+  wait(1s)
+  tab.press("h")
+  expect_warning(tab)
+  expect tab.count(css(".peg[aria-pressed=true]")) == 0
+
+  tab.click(css("#peg-0"))
+  tab.press("escape")
+  expect text(tab, "#status") == "Drag a peg to another hole, or tap the peg and then the hole."
+  ask_after_a_second(tab)
+  expect_warning(tab)
+  expect helped_legs(tab) == []
+
+  ask_after_a_second(tab)
+  expect_peg_named(tab)
+  expect text(tab, "#status").contains("peg A") and helped_legs(tab) == [1]
+}
+
+test "so does a refused strike" {
+  set_time_limit(120s)
+  (tab, _) = open_leg(7, 3)
+  play(tab, "D1,7 A2,3 C10,8")
+  tab.click("Hint")
+  tab.click("Strike out move 1")
+  expect text(tab, "#status")
+    == "Move 1 must stay, or move 3 would overstrain the rope from peg C to the moon knot."
+  ask_after_a_second(tab)
+  expect_warning(tab)
+  expect helped_legs(tab) == []
+  play(tab, "B10,3")
+  expect text(tab, "#moves") == "4" and tab.count(css(".award .earned")) == 3
+}
+
+test "a hint that's been given outlasts a lifted peg, a refused move and a refused strike" {
+  set_time_limit(120s)
+  (tab, _) = open_leg(7, 3)
+  play(tab, "D1,7 A2,3 C10,8")
+  accept_hint(tab)
+  play(tab, "A1,7")
+  expect text(tab, "#status").starts_with("Refused.") and tab.count(css("#hinted-peg")) == 1
+  tab.click("Strike out move 1")
+  tab.click(css("#peg-0"))
+  tab.press("escape")
+  expect_peg_named(tab)
+  tab.press("h")
+  expect text(tab, "#status") == "The camper would move peg B to column 10, row 3."
+}
+
+test "a hint that was free never marks a leg, though the leg's stars have since been lost" {
+  tab = open_tab("/?hike=7&leg=1")
+  store_entries(tab, [`"7-1":{"best":2,"is_helped":false}`])
+  is_heard = each(false, true)
+  if is_heard { tab.press("h") }
+  tab.store(:local, "hikes", none, is_heard: is_heard)
+  ask_after_a_second(tab)
+  expect helped_legs(tab) == [] and tab.stored(:local, "hikes") is none
+  if is_heard { expect_warning(tab) } else { expect_peg_named(tab) }
 }
 
 table Pause | length: Duration {
