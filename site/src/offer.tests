@@ -3,7 +3,8 @@ import test_tabs { BrowserTab, css, open_blank_tab, open_tab, wait }
 import ./hike_log {
   accept_hint, expect_peg_named, expect_warning, helped_legs, open_leg, store_entries, warning,
 }
-import ./player { play, press_keys, text }
+import ./player { listed, play, press_keys, text }
+import ./sound { QuietSpeaker, Speaker }
 
 with test_tabs
 
@@ -144,35 +145,62 @@ table Pause | length: Duration {
   long      | 1m
 }
 
-type Step = click_hint | press_h | mute
+type Step =
+  | click_hint
+  | press_h
+  | mute
+  | lift_or_drop
+  | carry
+  | refused_move
+  | escape
+  | strike
+  | undo
 
+type Session = List<(Pause, Step)> where it.size <= 12
+
+// After D to 1,7, A to 2,3 and C to 10,8, the first move can't be struck out.
 fn take_step(tab: BrowserTab, step: Step) {
+  if step is :lift_or_drop | :carry | :refused_move { tab.focus(css("#peg-0")) }
   match step {
     :click_hint => tab.click("Hint")
     :press_h => tab.press("h")
     :mute => tab.press("m")
+    :lift_or_drop => tab.press("enter")
+    :carry => tab.press("right")
+    :refused_move => press_keys(tab, "left down down down down enter")
+    :escape => tab.press("escape")
+    :strike => if tab.is_visible("Strike out move 1") { tab.click("Strike out move 1") }
+    :undo => tab.press("ctrl+z")
   }
 }
 
 // This goes only by what the player does and sees.
 test "a leg is marked just by a request at its warning, half a second or more after the last" (
-  steps: List<(Pause, Step)>,
-) {
+  session: Session,
+) with Speaker = QuietSpeaker {} {
   set_time_limit(120s)
-  tab = open_tab("/?hike=7&leg=1")
+  tab = open_tab("/?hike=7&leg=3")
+  for (peg, keys) in [(3, "down down down"), (0, "right down down"), (2, "right right right up")] {
+    tab.focus(css("#peg-{peg}"))
+    press_keys(tab, "{keys} enter")
+  }
+
+  expect listed(tab) == "D1,7 A2,3 C10,8"
   var since_request = 0ms
-  for (pause, step) in steps {
+  for (pause, step) in [(Pause.instant, Step.press_h)] + session + [(Pause.enough, Step.press_h)] {
     wait(pause.length)
     since_request += pause.length
     is_request = step is :click_hint | :press_h
-    is_accepted = is_request and text(tab, "#status") == warning and since_request >= 500ms
+    was_warning = text(tab, "#status") == warning
+    is_accepted = is_request and was_warning and since_request >= 500ms
     take_step(tab, step)
-    expect helped_legs(tab) == if is_accepted { [1] } else { [] }
+    expect helped_legs(tab) == if is_accepted { [3] } else { [] }
     if is_accepted { return expect_peg_named(tab) }
     expect tab.count(css(".hint")) == 0 and tab.stored(:local, "hikes") is none
-    if is_request {
-      expect_warning(tab)
-      since_request = 0ms
-    }
+
+    // Only a request brings the warning up.
+    expect (text(tab, "#status") == warning)
+      == (is_request or (was_warning and step is :mute | :escape))
+    if is_request { since_request = 0ms }
   }
 }

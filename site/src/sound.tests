@@ -1,9 +1,9 @@
 import test_tabs { BrowserTab, css, open_tab }
 import ./player { press_keys, text }
 
-type QuietSpeaker {}
+pub data QuietSpeaker {}
 
-QuietSpeaker is Speaker {
+pub QuietSpeaker is Speaker {
   fn play(self, _frequency: F64, _delay: F64, _seconds: F64) {}
 }
 

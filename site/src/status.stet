@@ -6,6 +6,11 @@ import ./puzzle { stars_for_win }
 import ./stars { Stars }
 import ./words { explain, explain_snag, hole_name, letter, verdict }
 
+const warning = "A hint here costs the third star. Ask again to take it."
+
+// The offer of a hint stands just while its warning is in the status line.
+tested claim (game.hint_level is :offered(_)) == (@message == warning)
+
 live message = {
   if game.snag is some(snag) {
     explain_snag(snag, game.puzzle)
@@ -17,7 +22,7 @@ live message = {
   } else if game.is_solved {
     verdict(game.round.moves(), game.par, game.is_helped)
   } else if game.hint_level is :offered(_) {
-    "A hint here costs the third star. Ask again to take it."
+    warning
   } else if game.hint is some(move) {
     hint_message(move)
   } else {
