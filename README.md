@@ -15,7 +15,7 @@ The page is HTML and SVG, written in Stet. Stet's pages are experimental, and th
 The round's moves are listed under the four buttons, and any of them can be struck out, even after a win. The others keep their order, and each peg stands where its last listed move puts it, or else where it started. A later move that's left going nowhere goes too.
 
 - **The moves that are left have to be playable in order, from the start.** If one would land on another peg or overstrain a rope, the strike is refused, even where the pegs could stand as they'd end up. Otherwise striking out the move that made room for another would beat par.
-- A refused strike changes only the status line, which names the first move that would be refused, by the number that it has in the list, and the peg or rope at fault. A held peg, a hint or the offer of one, the marks of a refused move and Redo all stay, and there's no sound. The reason shows until a peg is lifted or carried, a hint is asked for, or the round changes.
+- A refused strike changes only the status line, which names the first move that would be refused, by the number that it has in the list, and the peg or rope at fault. That withdraws the offer of a hint. A held peg, a hint that has been given, the marks of a refused move and Redo all stay, and there's no sound. The reason shows until a peg is lifted or carried, a hint is asked for, or the round changes.
 - A strike that leaves the puzzle solved is a win in the moves that are left, and chimes and is saved like any other. Only where the list ends counts, and not a win that it passes on the way.
 - A strike is free, isn't help, and is one step for Undo and Redo. It puts back a held peg, and clears a refusal, a hint or the offer of one.
 - The focus goes to the move that takes the struck one's number, or else to the last, or else to Undo. Holding Enter down strikes once.
@@ -37,7 +37,7 @@ As in the wild, none starts bunched up, or with a knot almost over its pole. Cam
 - "Go hiking" opens the lowest unfinished hike in the same way, or else hike 1. A hike is finished when all four legs are won.
 - "Next site" opens the next leg, and then leg 1 of the next hike. Hike 1 follows hike 9,999 and The Big Top.
 - The browser keeps each leg's fewest moves and most stars. They don't count toward the trail's 36.
-- A hint costs a leg its third star. The first request only warns, and a move, a strike, Undo, Redo, Restart or leaving withdraws that offer. Lifting a peg doesn't, and nor does a refusal, since neither is a move.
+- A hint costs a leg its third star. The first request only warns, and that offer stands only while its warning is in the status line. So lifting a peg, a move or a strike (even one that's refused), Undo, Redo, Restart or leaving withdraws it, and the next request warns again. A hint that has been given lasts until the round changes.
 - While the warning shows, a request that comes less than half a second after the previous one only leaves it showing, by the button or by H. A hint that costs nothing answers every press at once.
 - A later request names the peg, and marks the leg as helped for good. A win there earns two stars at most, and its verdict says "with a hint". A leg that already has three stars gives hints freely, and is never marked.
 
@@ -88,13 +88,14 @@ The rules use exact fractions, so rounding never decides one. A *web* is a camps
 | Only a round that's won can be saved as a result. | `record` in logbook.stet and hike_log.stet, and app.stet |
 | On the trail, a win keeps the better of the old and new results, and leaves other campsites' alone. A saved best is ignored just when it's shorter than the campsite's plan. | `Logbook.note`, `Logbook.best_at` |
 | No sound starts while Mute is on. | app.stet |
+| A hint marks a leg as helped only if it's on offer, and the offer was last made at least half a second before. | `accept_offer` in game.stet, and app.stet |
 | A number that's accepted from an address, and the next site after it, always name a campsite that exists. "Next site" never gives away any date's "Tonight's site". A good `site` or `wild` comes before any `hike`. | stop.stet |
 
 The proofs stop here:
 
 - **Saving results and reading them back is only tested.** The rules about stars, bests and helped marks are proved for the results that the page holds. It's only tested that each win is saved, under the right campsite and with the right count, and that a leg is marked before its hint shows.
 - **Storage can lose a result or a helped mark,** and a leg that has lost its mark can earn three stars. That happens if storage is full or blocked, if what's saved is damaged, or if two tabs save within a few milliseconds.
-- **What the page draws, and which move a gesture makes, are only tested.** So is that it gives the rules the right puzzle and list of moves, through Undo, Redo and Restart. The proofs about Mute and about saving only wins do cover the whole page, and rest on Stet's experimental model of one.
+- **What the page draws, and which move a gesture makes, are only tested.** So is that it gives the rules the right puzzle and list of moves, through Undo, Redo and Restart. The proofs about Mute, about saving only wins and about the offer of a hint do cover the whole page, and rest on Stet's experimental model of one.
 - The trail's saved stars take the length of each campsite's plan as its par. That the two are equal is only tested.
 - The arithmetic that solves a web isn't proved. Its answer is checked each time that a campsite opens, by a check that is proved.
 - Wild campsites and legs are made at random until one passes a check. It's proved that none passes if it breaks a rule or its leg's promise, but only tested that one is always found.
@@ -112,6 +113,7 @@ The proofs stop here:
 - In hikes 1 to 100, no leg starts bunched up or almost won, no two are the same puzzle, and each step uses at least three webs. A second search lists every win in par there, and agrees with each promise.
 - A damaged result costs no other. If the stored text as a whole isn't JSON, all the trail's results are lost, or all the hikes', but not both.
 - The searches for par and for a hint end, and following hints never comes back to a layout. Their speed was only measured by hand.
+- A hint is on offer just while its warning shows, which status.stet checks after each event of every page test. offer.tests draws sessions at any pace, in which a leg is marked just by a request at its warning, half a second or more after the previous one.
 - "Next site" opens the next leg or number, or after eight digits one below 100,000.
 - The round, its list of moves, the puzzle and the campsite that the page holds belong together, which game.stet checks after each event of every page test.
 - All that the page shows and does: the drawing, the marking of ropes, the gauges, the labels, the layout on a phone, dragging, touch, keys, undo, stars, the offer of a hint, the count of finished hikes and saving. game.tests compares the ropes, knots, poles, lit holes and gauges with the model through random play. The wobble after a move is only for show, and is tested to end on the exact shape.

@@ -19,8 +19,8 @@ with Speaker = BrowserSpeaker {}
 // No handler, even one that's added later, starts a note while Mute is on.
 claim before Speaker.play(_, _, _) { not sound.is_muted }
 
-// No handler, even one that's added later, marks a leg as helped unless a hint is on offer.
-claim before hike_log.record_hint(_) { game.hint_level is :offered(_) }
+// `accept_offer` needs an offer that has stood for half a second, and nothing else marks a leg.
+claim never uses hike_log.record_hint except [game.accept_offer]
 
 // Each `record` takes only a round that's won, and there's no other way to save a result.
 claim never uses Storage.set except [

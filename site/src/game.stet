@@ -5,6 +5,7 @@ import ./advice { suggest }
 import ./campsite { Campsite }
 import ./field { Move }
 import ./hike_log
+import ./leg { Leg }
 import ./logbook
 import ./par { par_of }
 import ./puzzle { Puzzle }
@@ -92,6 +93,7 @@ pub fn play(move: Move) {
 // Returns false if the strike is refused.
 pub fn strike(at: Size) -> Bool {
   before = copy @round
+  withdraw_offer()
   @snag = @round.strike(@puzzle.start, at)
   if @snag is not none { return false }
   finish_step(before)
@@ -127,15 +129,30 @@ pub fn start_over() {
 
 pub fn ask_for_hint() {
   forget_refusal()
-  now = Clock.monotonic()
-  is_too_soon = @hint_level is :offered(last_asked) and now - last_asked < pause_to_accept
-  if @hint_costs_a_star and (@hint_level == :nothing or is_too_soon) {
-    @hint_level = :offered(now)
-    return
+  if @hint_costs_a_star and @stop is :hike(leg) {
+    now = Clock.monotonic()
+    is_accepted = @hint_level is :offered(last_asked) and now - last_asked >= pause_to_accept
+    if not is_accepted {
+      @hint_level = :offered(now)
+      return
+    }
+
+    accept_offer(leg, now)
   }
 
-  if @stop is :hike(leg) { hike_log.record_hint(leg) }
   @hint_level = if @hint_level is :nothing | :offered(_) { :peg } else { :hole }
+}
+
+pub fn accept_offer(leg: Leg, now: MonotonicTime) {
+  // No handler, even one that's added later, can take a star that hasn't been warned of.
+  proved require @hint_level is :offered(last_asked) and now - last_asked >= 500ms
+
+  hike_log.record_hint(leg)
+}
+
+// Whatever takes the warning's place in the status line calls this. A hint that's been given stays.
+pub fn withdraw_offer() {
+  if @hint_level is :offered(_) { @hint_level = :nothing }
 }
 
 pub fn forget_refusal() {

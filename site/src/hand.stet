@@ -29,6 +29,7 @@ pub fn is_holding(peg: Int) -> Bool { @held is some(move) and move.peg == peg }
 pub fn pick_up(peg: Size) {
   if game.is_solved { return }
   game.forget_refusal()
+  game.withdraw_offer()
   @held = Move { peg, to: game.round.pitch.pegs[peg] }
   @carrier = none
   Window.focus("peg-{peg}")

@@ -31,7 +31,7 @@ pub view Help() {
     </p>
     <p>
       <strong>"On a hike, a hint costs the third star,"</strong>
-      " so you're warned first. To take the hint, ask again after half a second or more. That leg is then marked as helped for good, and earns two stars at most. Once a leg has three stars, its hints are free."
+      " so you're warned first. To take the hint, wait at least half a second and ask again while the warning shows. Lifting a peg or trying a strike clears the warning. If you take the hint, that leg is marked as helped for good, and earns two stars at most. Once a leg has three stars, its hints are free."
     </p>
     <h3>"Keys"</h3>
     <p>

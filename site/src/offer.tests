@@ -130,7 +130,6 @@ test "a hint that was free never marks a leg, though the leg's stars have since 
   tab = open_tab("/?hike=7&leg=1")
   store_entries(tab, [`"7-1":{"best":2,"is_helped":false}`])
   is_heard = each(false, true)
-  if is_heard { tab.press("h") }
   tab.store(:local, "hikes", none, is_heard: is_heard)
   ask_after_a_second(tab)
   expect helped_legs(tab) == [] and tab.stored(:local, "hikes") is none
@@ -174,6 +173,16 @@ fn take_step(tab: BrowserTab, step: Step) {
   }
 }
 
+// Whether a step would leave the status line as it is, when no peg is held.
+fn is_idle(tab: BrowserTab, step: Step) -> Bool {
+  match step {
+    :mute | :escape => true
+    :strike => listed(tab) == ""
+    :undo => tab.is_disabled("Undo")
+    else => false
+  }
+}
+
 // This goes only by what the player does and sees.
 test "a leg is marked just by a request at its warning, half a second or more after the last" (
   session: Session,
@@ -193,14 +202,12 @@ test "a leg is marked just by a request at its warning, half a second or more af
     is_request = step is :click_hint | :press_h
     was_warning = text(tab, "#status") == warning
     is_accepted = is_request and was_warning and since_request >= 500ms
+    will_warn = is_request or (was_warning and is_idle(tab, step))
     take_step(tab, step)
     expect helped_legs(tab) == if is_accepted { [3] } else { [] }
     if is_accepted { return expect_peg_named(tab) }
     expect tab.count(css(".hint")) == 0 and tab.stored(:local, "hikes") is none
-
-    // Only a request brings the warning up.
-    expect (text(tab, "#status") == warning)
-      == (is_request or (was_warning and step is :mute | :escape))
+    expect (text(tab, "#status") == warning) == will_warn
     if is_request { since_request = 0ms }
   }
 }
