@@ -1,5 +1,5 @@
 import test_tabs { BrowserTab, css, open_tab, wait }
-import ./player { carry, press_keys, tab_to, text }
+import ./player { carry, play, press_keys, tab_to, text }
 
 with test_tabs
 
@@ -108,6 +108,26 @@ test "at any size on its side, so can each thing that the status line says" {
   tab.focus(css("#peg-1"))
   press_keys(tab, "right enter right right right enter")
   expect tab.is_visible("Next site")
+  expect_in_view(tab, width, height)
+}
+
+test "in a short, narrow window, a refusal, a win and a warning are in view with the board" {
+  set_time_limit(120s)
+  (width, height) = each((683, 650), (768, 500), (600, 600), (799, 700), (480, 480))
+  tab = open_tab("/?site=3")
+  tab.resize(width, height)
+  tab.set_reduced_motion(true)
+  expect_in_view(tab, width, height)
+  board = tab.bounding_box(css("#board"))
+  for (move, opening) in [("A2,1", "Refused."), ("C9,7", "Drag a peg"), ("A2,1", "Supper")] {
+    play(tab, move)
+    expect text(tab, "#status").starts_with(opening) and tab.bounding_box(css("#board")) == board
+    expect_in_view(tab, width, height)
+  }
+
+  tab.visit("/?hike=7&leg=1")
+  tab.press("h")
+  expect text(tab, "#status").starts_with("A hint here costs")
   expect_in_view(tab, width, height)
 }
 
