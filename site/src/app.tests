@@ -1,4 +1,5 @@
-import test_tabs { BrowserTab, css, open_tab, wait }
+import random
+import test_tabs { BoundingBox, BrowserTab, css, open_tab, wait }
 import ./player { carry, play, press_keys, tab_to, text }
 
 with test_tabs
@@ -129,6 +130,58 @@ test "in a short, narrow window, a refusal, a win and a warning are in view with
   tab.press("h")
   expect text(tab, "#status").starts_with("A hint here costs")
   expect_in_view(tab, width, height)
+}
+
+// Windows of at least 480 pixels each way: those on either side of a round size, and some at
+// random.
+fn windows() -> List<(Int, Int)> {
+  var rng = random.new(1)
+  [480, 481, 599, 600, 799, 800, 1920].flat_map(
+    width => [480, 481, 599, 600, 800].map(height => (width, height))
+  ) + List.filled_by(25, _ => (480 + rng.below(700), 480 + rng.below(400)))
+}
+
+// Where the board is in each window, once it's been seen to be in view with the status line.
+fn boards_in_view(tab: BrowserTab) -> List<BoundingBox> {
+  var boards = List<BoundingBox>()
+  for (width, height) in windows() {
+    tab.resize(width, height)
+    expect_in_view(tab, width, height)
+    expect tab.bounding_box(css(".banner")).height >= tab.bounding_box(css("#status")).height
+    boards.push(tab.bounding_box(css("#board")))
+  }
+
+  tab.resize(1280, 800)
+  boards
+}
+
+// Full Sail has the longest tip. These are the longest messages, without a win's stars and with.
+test "in any window of 480 pixels or more, the board stays put, with the status line in view" {
+  set_time_limit(240s)
+  site = each(9, 12)
+  tab = open_tab("/?site={site}")
+  tab.set_reduced_motion(true)
+  boards = boards_in_view(tab)
+  if site == 9 {
+    play(tab, "C1,9")
+    expect text(tab, "#status").contains("other rope")
+  } else {
+    play(tab, "A4,2 C10,6 D7,9 B9,1 E5,9")
+    expect tab.is_visible("Next site") and boards_in_view(tab) == boards
+    tab.click("Strike out move 1")
+    expect text(tab, "#status").ends_with("from the moon knot to the heart knot.")
+  }
+
+  expect boards_in_view(tab) == boards
+}
+
+test "the board is as large as the window allows on a desktop, and on a phone either way up" {
+  tab = open_tab("/?site=3")
+  expect tab.bounding_box(css("#board")).width == 768.0
+  tab.resize(390, 844)
+  expect tab.bounding_box(css("#board")).width == tab.bounding_box(css("main")).width
+  tab.resize(844, 390)
+  expect tab.bounding_box(css("#board")).width.round() == 410.0
 }
 
 test "a hike can be played by keyboard, on a phone either way up" {
