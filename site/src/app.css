@@ -42,8 +42,16 @@ h2 { margin: 0; color: var(--cream); font: 700 2rem / 1.15 var(--font-heading) }
   .ground { grid-area: auto }
 }
 
-/* On a phone on its side, the board fills the height, and the words and buttons go beside it. */
-@media (orientation: landscape) and (max-height: 480px) {
+/* The board leaves room for the header, a name with two lines of tip, and the status line. The page
+   stays wide enough for those not to wrap any further. */
+@media (min-width: 480px) and (max-width: 799px) {
+  .page { --board: calc((100dvh - 15.5rem) * 1.2); max-width: max(30rem, var(--board) + 1.2rem) }
+  .ground > :global(#board) { max-width: var(--board); margin-inline: auto }
+}
+
+/* On a phone on its side, or in any window that's short and wide, the board fills the height, and the
+   words and buttons go beside it. */
+@media (orientation: landscape) and (max-height: 480px), (min-width: 600px) and (max-height: 599px) {
   .page { --board: min((100dvh - 3rem) * 1.2, 60vw); max-width: calc(var(--board) + 26rem); padding-inline: 0.5rem }
   header { height: 2.5rem }
   h1 { font-size: 1.05rem }

@@ -16,6 +16,6 @@
 
 @keyframes march { to { stroke-dashoffset: -14 } }
 
-@media (max-width: 520px), (orientation: landscape) and (max-height: 480px) {
+@media (max-width: 520px), (orientation: landscape) and (max-height: 480px), (min-width: 600px) and (max-height: 599px) {
   .share > * { scale: 1.3 }
 }

@@ -24,6 +24,6 @@ a[aria-current] { box-shadow: inset 0 0 0 2px var(--lantern) }
 #finished { color: var(--mist); font-size: 0.85rem; text-align: center }
 small { display: flex; font-size: 0.65rem }
 
-@media (orientation: landscape) and (max-height: 480px) {
+@media (orientation: landscape) and (max-height: 480px), (min-width: 600px) and (max-height: 599px) {
   nav { grid-column: 1 / -1 }
 }
