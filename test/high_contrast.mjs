@@ -1,0 +1,116 @@
+#!/usr/bin/env node
+// Plays with forced colors on, in a dark theme and a light one, and judges by the pixels.
+import assert from "node:assert/strict";
+import { setTimeout as sleep } from "node:timers/promises";
+import { withTab } from "./support/chromium.mjs";
+
+// Runs in the page, on a picture of it. Contrast is WCAG's ratio, from 1 to 21.
+async function readPicture(png) {
+  const bytes = Uint8Array.from(atob(png), c => c.charCodeAt(0));
+  const picture = await createImageBitmap(new Blob([bytes]));
+  const canvas = new OffscreenCanvas(picture.width, picture.height).getContext("2d");
+  canvas.drawImage(picture, 0, 0);
+
+  const linear = c => (c <= 10 ? c / 255 / 12.92 : ((c / 255 + 0.055) / 1.055) ** 2.4);
+  function contrastIn(...box) {
+    const { data } = canvas.getImageData(...box.map(side => Math.round(side * devicePixelRatio)));
+    let darkest = 1, lightest = 0;
+    for (let i = 0; i < data.length; i += 4) {
+      const light = 0.2126 * linear(data[i]) + 0.7152 * linear(data[i + 1]) + 0.0722 * linear(data[i + 2]);
+      [darkest, lightest] = [Math.min(darkest, light), Math.max(lightest, light)];
+    }
+    return (lightest + 0.05) / (darkest + 0.05);
+  }
+
+  // The line from a star's middle to its tip is all ink if it's solid, and starts on paper if not.
+  function star(svg) {
+    const { x, y, width, height } = svg.getBoundingClientRect();
+    if (contrastIn(x, y, width, height) < 3) return "?";
+    return contrastIn(x + 0.48 * width, y + 0.15 * height, 0.04 * width, 0.4 * height) < 1.5 ? "★" : "☆";
+  }
+
+  function isReadable(text) {
+    const range = new Range();
+    range.selectNode(text);
+    const { x, y, width, height } = range.getBoundingClientRect();
+    return contrastIn(x, y, width, height) >= 4.5;
+  }
+
+  function isOutlined(link) {
+    const { x, y, height } = link.getBoundingClientRect();
+    return contrastIn(x - 1, y + height / 2, 3, 1) >= 3;
+  }
+
+  const all = selector => [...document.querySelectorAll(selector)];
+  const stars = selector => all(`${selector} .stars`).map(row => [...row.querySelectorAll("svg")].map(star).join(""));
+  const texts = all("nav, nav *").flatMap(element => [...element.childNodes])
+    .filter(node => node instanceof Text && node.data.trim());
+  return {
+    award: stars(".award"),
+    legs: stars(".legs"),
+    trail: stars("ul:not(.legs)"),
+    unreadable: texts.filter(text => !isReadable(text)).map(text => text.data),
+    outlined: all("nav a").filter(isOutlined).map(link => link.innerText.split("\n")[0]),
+  };
+}
+
+async function look(tab) {
+  const { data } = await tab.send("Page.captureScreenshot");
+  return tab.run(readPicture, data);
+}
+
+async function press(tab, key) {
+  for (const type of ["keyDown", "keyUp"]) await tab.send("Input.dispatchKeyEvent", { type, key });
+}
+
+// Drags pegs, as in "A6,1 C1,8".
+async function play(tab, moves) {
+  for (const move of moves.split(" ")) {
+    const [from, to] = await tab.run(move => {
+      const label = document.querySelector(`[aria-label^="Peg ${move[0]},"]`).ariaLabel;
+      const board = document.querySelector("#board").getBoundingClientRect();
+      return [label, move].map(words => {
+        const [column, row] = words.match(/\d+/g);
+        return { x: board.x + (column * board.width) / 12, y: board.y + (row * board.width) / 12 };
+      });
+    }, move);
+    for (const [type, at] of [["mousePressed", from], ["mouseMoved", to], ["mouseReleased", to]]) {
+      await tab.send("Input.dispatchMouseEvent", { type, ...at, button: "left", clickCount: 1 });
+    }
+  }
+}
+
+const unplayed = count => Array(count).fill("☆☆☆");
+
+async function winsShowTheirStars(tab) {
+  await tab.visit("?site=1");
+  await play(tab, "B7,2 B8,2 B9,2 B10,2");
+  assert.deepEqual(await look(tab), {
+    award: ["★☆☆"], legs: [], trail: ["★☆☆", ...unplayed(11)], unreadable: [], outlined: ["1"],
+  });
+
+  await tab.visit("?hike=7&leg=1");
+  await press(tab, "h");
+  await sleep(1000);
+  await press(tab, "h");
+  await play(tab, "A6,1 C1,8");
+  assert.deepEqual(await look(tab), {
+    award: ["★★☆"], legs: ["★★☆", ...unplayed(3)], trail: ["★☆☆", ...unplayed(11)],
+    unreadable: [], outlined: ["Leg 1"],
+  });
+}
+
+for (const theme of ["dark", "light"]) {
+  await withTab(async tab => {
+    console.log(`In a ${theme} theme`);
+    await tab.send("Emulation.setDeviceMetricsOverride", { width: 900, height: 1000, deviceScaleFactor: 3, mobile: false });
+    await tab.send("Emulation.setEmulatedMedia", {
+      features: [
+        { name: "forced-colors", value: "active" },
+        { name: "prefers-color-scheme", value: theme },
+        { name: "prefers-reduced-motion", value: "reduce" },
+      ],
+    });
+    await winsShowTheirStars(tab);
+  });
+}
