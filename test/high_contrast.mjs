@@ -100,6 +100,40 @@ async function winsShowTheirStars(tab) {
   });
 }
 
+// Each number of stars, on the trail and on a hike, at the current campsite and away from it.
+async function everyResultShowsItsStars(tab) {
+  await tab.run(saved => void Object.assign(localStorage, saved), {
+    logbook: JSON.stringify({ best: { "First Peg": 1, "Give and Take": 3, "Short Rope": 9 } }),
+    hikes: JSON.stringify({
+      legs: {
+        "7-1": { best: 2, is_helped: false },
+        "7-2": { best: 3, is_helped: true },
+        "7-3": { best: 9, is_helped: false },
+      },
+    }),
+  });
+
+  const results = ["★★★", "★★☆", "★☆☆", "☆☆☆"];
+  const map = { award: [], trail: [...results, ...unplayed(8)], unreadable: [] };
+  for (const number of [1, 2, 3, 4]) {
+    for (const [query, legs, name] of [["?site=", [], ""], ["?hike=7&leg=", results, "Leg "]]) {
+      await tab.visit(query + number);
+      const expected = { ...map, legs, outlined: [name + number] };
+      assert.deepEqual(await look(tab), expected);
+
+      // The pointer changes the colors of a link that it rests on.
+      const { x, y } = await tab.run(() => document.querySelector("[aria-current]").getBoundingClientRect().toJSON());
+      await tab.send("Input.dispatchMouseEvent", { type: "mouseMoved", x: x + 5, y: y + 5 });
+      assert.deepEqual(await look(tab), expected);
+      await tab.send("Input.dispatchMouseEvent", { type: "mouseMoved", x: 0, y: 0 });
+    }
+  }
+
+  await tab.visit("?site=1");
+  await play(tab, "B10,2");
+  assert.deepEqual((await look(tab)).award, ["★★★"]);
+}
+
 for (const theme of ["dark", "light"]) {
   await withTab(async tab => {
     console.log(`In a ${theme} theme`);
@@ -112,5 +146,6 @@ for (const theme of ["dark", "light"]) {
       ],
     });
     await winsShowTheirStars(tab);
+    await everyResultShowsItsStars(tab);
   });
 }
