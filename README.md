@@ -55,6 +55,7 @@ As in the wild, none starts bunched up, or with a knot almost over its pole. Cam
 - A knot's label goes above the knot. If that would touch its pole's ring or leave the board, it goes below, or just beyond the ring.
 - In any window of at least 480 pixels each way, at the browser's usual type size, the whole board and the whole status line are in view together, and no message shifts the board. The board shrinks to make room.
 - The status line and the buttons go beside the board in a window that's wider than it's tall and at most 480 pixels high, or at least 600 wide and under 600 high.
+- In high contrast (forced colors), earned stars are solid and the others hollow, and the current campsite or leg has a ring in the theme's color for links.
 - Mute stops new sounds. One that has begun plays out, which takes under two seconds.
 - A half-played puzzle is lost on leaving it, by a reload, Back or a visit to another campsite, since a round is only a few moves.
 - The bare address opens the player's first unsolved campsite, so that a bookmark resumes the trail. A campsite's own address appears once it's chosen.
@@ -119,6 +120,7 @@ The proofs stop here:
 - The round, its list of moves, the puzzle and the campsite that the page holds belong together, which game.stet checks after each event of every page test.
 - All that the page shows and does: the drawing, the marking of ropes, the gauges, the labels, the layout on a phone, dragging, touch, keys, undo, stars, the offer of a hint, the count of finished hikes and saving. game.tests compares the ropes, knots, poles, lit holes and gauges with the model through random play. The wobble after a move is only for show, and is tested to end on the exact shape.
 - The board and the status line are in view together in sixty windows from 480 by 480 up, with the longest tip and messages. A font that's much wider than usual could need more room.
+- In high contrast, the solid stars are just those that were earned, and the map can be read. test/high_contrast.mjs reads that from the pixels, in Chromium's emulation of a dark theme and a light one.
 - The list shows exactly the moves that are counted, and Undo after a strike brings back the pegs, the list and the count. game.tests compares them with the model through random play. move_list.tests covers the focus, the wording of a refused strike and all that it leaves alone, and that nothing shifts as the list grows.
 - A move, a refusal and a win each send their notes to the speaker. No test listens to what the browser makes of them.
 

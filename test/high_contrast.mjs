@@ -12,8 +12,9 @@ async function readPicture(png) {
   canvas.drawImage(picture, 0, 0);
 
   const linear = c => (c <= 10 ? c / 255 / 12.92 : ((c / 255 + 0.055) / 1.055) ** 2.4);
-  function contrastIn(...box) {
-    const { data } = canvas.getImageData(...box.map(side => Math.round(side * devicePixelRatio)));
+  const pixels = box => [...canvas.getImageData(...box.map(side => Math.round(side * devicePixelRatio))).data];
+  function contrastIn(...boxes) {
+    const data = boxes.flatMap(pixels);
     let darkest = 1, lightest = 0;
     for (let i = 0; i < data.length; i += 4) {
       const light = 0.2126 * linear(data[i]) + 0.7152 * linear(data[i + 1]) + 0.0722 * linear(data[i + 2]);
@@ -22,23 +23,24 @@ async function readPicture(png) {
     return (lightest + 0.05) / (darkest + 0.05);
   }
 
-  // The line from a star's middle to its tip is all ink if it's solid, and starts on paper if not.
+  // A hollow star's middle looks like the corner of its box, give or take the shadow of the board.
   function star(svg) {
     const { x, y, width, height } = svg.getBoundingClientRect();
-    if (contrastIn(x, y, width, height) < 3) return "?";
-    return contrastIn(x + 0.48 * width, y + 0.15 * height, 0.04 * width, 0.4 * height) < 1.5 ? "★" : "☆";
+    if (contrastIn([x, y, width, height]) < 3) return "?";
+    const filling = contrastIn([x + 1, y + 1, 0.5, 0.5], [x + width / 2, y + height / 2, 0.5, 0.5]);
+    return filling >= 3 ? "★" : filling < 1.5 ? "☆" : "?";
   }
 
   function isReadable(text) {
     const range = new Range();
     range.selectNode(text);
     const { x, y, width, height } = range.getBoundingClientRect();
-    return contrastIn(x, y, width, height) >= 4.5;
+    return contrastIn([x, y, width, height]) >= 4.5;
   }
 
   function isOutlined(link) {
     const { x, y, height } = link.getBoundingClientRect();
-    return contrastIn(x - 1, y + height / 2, 3, 1) >= 3;
+    return contrastIn([x - 1, y + height / 2, 3, 1]) >= 3;
   }
 
   const all = selector => [...document.querySelectorAll(selector)];

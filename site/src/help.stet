@@ -19,7 +19,7 @@ pub view Help() {
     </p>
     <p>
       <strong>"Match par for three stars,"</strong>
-      " or take up to twice par for two. Undo is free, and so are hints on the trail and in the wild."
+      " or take up to twice par for two. In high contrast, the stars that you've earned are solid, and the rest are hollow. Undo is free, and so are hints on the trail and in the wild."
     </p>
     <p>
       <strong>"Strike out a wasted move"</strong>
