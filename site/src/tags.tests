@@ -1,8 +1,14 @@
 // That a marked knot can be seen though a peg is on top of it.
+import random
 import test_tabs { BoundingBox, BrowserTab, css, open_tab }
+import ./campsite { Campsite }
+import ./field { Hole, Move, all_holes }
+import ./leg { Leg }
 import ./marks { Mark }
+import ./model
 import ./player { carry, play, text }
 import ./point { Point }
+import ./stop { Stop }
 
 fn middle(box: BoundingBox) -> Point { Point(box.x + box.width / 2.0, box.y + box.height / 2.0) }
 
@@ -48,4 +54,63 @@ test "so can one that a peg is held over or put on, until it's uncovered" with t
   expect_at_peg(tab, :moon, 2)
   expect tab.count(over_pegs(:sun)) == 0
   expect text(tab, ".pole-gauge dd") == "1.0 paces off | 2.4 paces off"
+}
+
+// The marked knots whose centers are under a peg, each with that peg. A peg's radius is 0.325
+// paces, and a fifth more while it's held.
+fn covered(site: Campsite, pegs: [Hole], held: Int?) -> List<(Mark, Int)> {
+  var found = List<(Mark, Int)>()
+  for i, knot in model.marked_knots(site, pegs) {
+    for peg, hole in pegs {
+      radius = if held == peg { 0.39 } else { 0.325 }
+      if model.gap(knot, (F64(hole.x), F64(hole.y))) < radius { found.push((Mark.all[i], peg)) }
+    }
+  }
+
+  found
+}
+
+// Gives how many are covered.
+fn expect_all_to_show(tab: BrowserTab, site: Campsite, pegs: [Hole], held: Int?) -> Int {
+  found = covered(site, pegs, held)
+  for (mark, peg) in found {
+    expect_at_peg(tab, mark, peg)
+
+    // Nor does it hide another knot's emblem, or get hidden by one.
+    disc = tab.bounding_box(over_pegs(mark))
+    for other in Mark.all[..site.marked.size].filter(it => it != mark) {
+      drawn = tab.bounding_boxes(css("#board circle[fill='{other.color}']"))
+      expect middle(drawn[drawn.size - 1]).distance(middle(disc)) > 0.75 * disc.width
+    }
+  }
+
+  found.size
+}
+
+test "no peg hides a marked knot, however the pegs are bunched up, held or refused" with test_tabs {
+  set_time_limit(120s)
+  place = each(Stop.trail(2), :trail(8), :trail(10), :trail(12), :hike(Leg(832, 4)))
+  site = place.campsite()
+  var rng = random.new(place.number()), pegs = copy site.pegs, most = 0
+  tab = open_tab("/{place.address()}")
+  tab.set_reduced_motion(true)
+  if place.number() > 8 { tab.resize(390, 844) }
+  for turn in 0..10 {
+    // Of some moves at random, this one covers the most knots, or else comes nearest the middle.
+    peg = turn % pegs.size
+    holes = List.filled_by(40, _ => all_holes[rng.below(all_holes.size)])
+    to = holes.min_by(to => {
+      count = covered(site, model.moved(pegs, [Move { peg, to }]), peg).size
+      (to == pegs[peg], -count, (to.x - 5).abs() + (to.y - 4).abs())
+    }) else panic("there are holes")
+
+    layout = model.moved(pegs, [Move { peg, to }])
+    carry(tab, (pegs[peg].x, pegs[peg].y), (to.x, to.y))
+    most = max(most, expect_all_to_show(tab, site, layout, peg))
+    tab.pointer_up()
+    if model.is_allowed(site, layout) { pegs = layout }
+    _ = expect_all_to_show(tab, site, pegs, none)
+  }
+
+  expect most > 1
 }
