@@ -52,7 +52,8 @@ As in the wild, none starts bunched up, or with a knot almost over its pole. Cam
 - A refused move's hole is marked for as long as the refusal shows, and a refused strike leaves that mark alone.
 - A held peg follows only the pointer or keys that are carrying it, until there's a fresh press on the board. Tab puts it back, at no cost. A shortcut that's held down runs once, apart from Undo and Redo.
 - In the wild, "Next site" opens the next number. After a wild campsite with eight digits, which may be a night's, it opens a random one.
-- A knot's label goes above the knot. If that would touch its pole's ring or leave the board, it goes below, or just beyond the ring.
+- A knot's label goes above the knot. If that would touch its pole's ring or leave the board, it goes below, or just beyond the ring. It keeps clear of any tag, and of that peg's letter, in the same way.
+- A marked knot whose center is under a peg, at the size that a held peg has, is drawn again as a tag on that peg's rim. The tag goes on the knot's own side, or further round if another knot is there. It's only a drawing, and the knot stays where it is. Unmarked knots and poles' emblems may be covered.
 - In any window of at least 480 pixels each way, at the browser's usual type size, the whole board and the whole status line are in view together, and no message shifts the board. The board shrinks to make room.
 - The status line and the buttons go beside the board in a window that's wider than it's tall and at most 480 pixels high, or at least 600 wide and under 600 high.
 - In high contrast (forced colors), earned stars are solid and the others hollow, and the current campsite or leg has a ring in the theme's color for links.
@@ -121,6 +122,7 @@ The proofs stop here:
 - All that the page shows and does: the drawing, the marking of ropes, the gauges, the labels, the layout on a phone, dragging, touch, keys, undo, stars, the offer of a hint, the count of finished hikes and saving. game.tests compares the ropes, knots, poles, lit holes and gauges with the model through random play. The wobble after a move is only for show, and is tested to end on the exact shape.
 - The board and the status line are in view together in sixty windows from 480 by 480 up, with the longest tip and messages. A font that's much wider than usual could need more room.
 - In high contrast, the solid stars are just those that were earned, and the map can be read. test/high_contrast.mjs reads that from the pixels, in Chromium's emulation of a dark theme and a light one.
+- A marked knot that's under a peg shows at that peg, clear of its letter and of the labels. tags.tests compares that with the model while pegs are bunched up, held and refused.
 - The list shows exactly the moves that are counted, and Undo after a strike brings back the pegs, the list and the count. game.tests compares them with the model through random play. move_list.tests covers the focus, the wording of a refused strike and all that it leaves alone, and that nothing shifts as the list grows.
 - A move, a refusal and a win each send their notes to the speaker. No test listens to what the browser makes of them.
 
@@ -137,7 +139,7 @@ The proofs stop here:
 | Hikes | leg, hike, promise, promise_proofs |
 | Geometry and wording | point, cloth, springs, marks, words |
 | State | game, hand, commands, logbook, hike_log, salvage, sound |
-| The board | board, meadow, weather, picnic, canopy, rigging, pegs, guides |
+| The board | board, meadow, weather, picnic, canopy, rigging, pegs, tags, guides |
 | The rest of the page | app, status, controls, move_list, gauges, trail_map, stars, help |
 
 Of Stet's parts, it uses the look, icons, dialog, tooltips, shortcuts and extra/undo. It leaves out extra/sortable, since pegs go to holes and moves keep their order, extra/data_table, since the list of moves has nothing to sort or filter, and extra/zoomable, since the whole field always fits and a drag has to move a peg. It leaves out toasts too, since a refusal should stay beside the board for as long as its rope is marked.

@@ -10,6 +10,7 @@ import ./picnic { Picnic }
 import ./point { Point, average, board_height, board_width, points_of }
 import ./rigging { Knots, Poles, Ropes }
 import ./springs { Springs }
+import ./tags { Tags, tags_for }
 import ./weather { Breeze, Nightfall }
 
 pub view Board() {
@@ -56,6 +57,8 @@ pub view Board() {
 // Everything on the board, from the ground up.
 view Layers(points: [Point]) {
   live picnic_spot = average(corners(points_of(game.puzzle.goal.shape)))
+  live tags =
+    tags_for(points[..game.puzzle.start.pegs.size], game.puzzle.marked.map(knot => points[knot]))
 
   <Meadow/>
   if game.is_solved { <Nightfall lantern={@picnic_spot}/> }
@@ -71,7 +74,8 @@ view Layers(points: [Point]) {
   if game.hint is some(move) { <HintRings move={move}/> }
   <Pegs points={points}/>
   if game.refused is some(move) { <RefusedHole hole={move.to}/> }
-  if hand.held is some(move) { <Shares peg={move.peg} points={points}/> }
+  if hand.held is some(move) { <Shares peg={move.peg} points={points} tags={@tags}/> }
+  <Tags tags={@tags}/>
 }
 
 fn corners(points: [Point]) -> List<Point> {

@@ -1,5 +1,7 @@
+import random
 import test_tabs { BrowserTab, css, open_tab }
 import ./player { carry, click_hole, is_peg_in, play, resting_place, text }
+import ./tags { tags_for }
 
 fn expect_clear_labels(tab: BrowserTab) {
   board = tab.bounding_box(css("#board"))
@@ -45,7 +47,7 @@ test "wherever a knot and its pole are, even off the board, the label has a clea
     for x in -75..=75 by 15 {
       for y in -40..=640 by 3 {
         knot = Point(pole_x + F64(x), F64(y))
-        spot = label_spot(knot, pole)
+        spot = label_spot(knot, pole, [])
         expect 29.9 <= spot.x <= 720.0 - 29.9 and 14.3 <= spot.y <= 600.0 - 14.3
         expect (spot.x - pole.x).abs() > 29.9 + 29.0 or (spot.y - pole.y).abs() > 14.3 + 29.0
         expect (spot.x - knot.x).abs() > 29.9 + 14.0 or (spot.y - knot.y).abs() > 14.3 + 14.0
@@ -76,4 +78,36 @@ test "a taken hole is marked too, for just as long as its refusal shows" with te
   tab.click(button)
   expect text(tab, "#status").starts_with("Refused.") == (button == "Mute")
   expect tab.count(css("#refused-hole")) == if button == "Mute" { 1 } else { 0 }
+}
+
+// The pegs are in a column, which leaves a label the least room, and every knot is at or near one.
+test "knots that are crowded onto pegs each show, and each has a clear spot for its label" {
+  var rng = random.new(5)
+  for _ in 0..2000 {
+    (x, top) = (F64(60 + 60 * rng.below(11)), F64(60 + 60 * rng.below(5)))
+    pegs = List.filled_by(1 + rng.below(5), i => Point(x, top + 60.0 * F64(i)))
+    reach = 40.0 * rng.float()
+    knots = List.filled_by(5, _ => {
+      pegs[rng.below(pegs.size)].plus(
+        Point(rng.float() - 0.5, rng.float() - 0.5).times(2.0 * reach)
+      )
+    })
+
+    tags = tags_for(pegs, knots)
+    shown = List.filled_by(5, i => tags.first_where(tag => Int(tag.mark) == i)?.at else knots[i])
+    pole = Point(x, 600.0 * rng.float())
+    for i, knot in knots {
+      // A held peg's radius is 23.4, and its letter is within 12 of its middle.
+      expect pegs.all(peg => peg.distance(shown[i]) > 23.4)
+      spot = label_spot(knot, pole, tags)
+      for center in tags.flat_map(tag => [tag.at, tag.peg]) {
+        expect (spot.x - center.x).abs() > 29.9 + 14.0 or (spot.y - center.y).abs() > 14.3 + 14.0
+      }
+    }
+
+    // A tag that's 20 from another knot leaves all but the very edge of its emblem clear.
+    for tag in tags {
+      expect shown.count(knot => knot.distance(tag.at) < 20.0) == 1
+    }
+  }
 }

@@ -7,7 +7,7 @@ pub view Help() {
     <h2 tabindex="-1" autofocus>"How to play"</h2>
     <p>
       <strong>"Bring each marked knot over its pole,"</strong>
-      " so that it fits inside the ring with the same emblem. Move one peg at a time."
+      " so that it fits inside the ring with the same emblem. Move one peg at a time. If a peg covers a marked knot, the knot's emblem shows on that peg's rim."
     </p>
     <p>
       <strong>"Every knot settles at the average of what it's tied to,"</strong>

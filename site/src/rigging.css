@@ -12,5 +12,5 @@
 .covered .ring { fill: currentColor; fill-opacity: 0.4; stroke-dasharray: none; filter: drop-shadow(0 0 6px) }
 
 .knot { fill: #f1dfb4; stroke: #3a2c22; stroke-width: 2 }
-.marked-knot { color: var(--night) }
-.marked-knot > circle { stroke: var(--night); stroke-width: 2 }
+.face-emblem { color: var(--night) }
+.face { stroke: var(--night); stroke-width: 2 }

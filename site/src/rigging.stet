@@ -64,8 +64,12 @@ pub view Knots(points: [Point]) {
   }
   for i, knot in game.puzzle.marked key i {
     <g class="marked-knot" transform="translate({points[knot].svg()})">
-      <circle r={knot_radius} fill={Mark.all[i].color}/>
-      <Icon name={Mark.all[i].icon} x="-9" y="-9" width="18" height="18"/>
+      <KnotFace mark={Mark.all[i]}/>
     </g>
   }
+}
+
+pub view KnotFace(mark: Mark) {
+  <circle class="face" r={knot_radius} fill={mark.color}/>
+  <Icon name={mark.icon} class="face-emblem" x="-9" y="-9" width="18" height="18"/>
 }

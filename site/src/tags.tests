@@ -39,6 +39,8 @@ test "a knot that starts under a peg can be seen, and the peg is lifted as usual
   tab.click("Peg A, column 6, row 3")
   expect text(tab, ".peg[aria-pressed=true]") == "A"
   expect_at_peg(tab, :sun, 0)
+  labels = tab.bounding_boxes(css(".share"))
+  expect not labels[1..].any(other => other.overlaps(labels[0]))
 }
 
 test "so can one that a peg is held over or put on, until it's uncovered" with test_tabs {
