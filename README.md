@@ -99,6 +99,7 @@ The proofs stop here:
 - **Saving results and reading them back is only tested.** The rules about stars, bests and helped marks are proved for the results that the page holds. It's only tested that each win is saved, under the right campsite and with the right count, and that a leg is marked before its hint shows.
 - **Storage can lose a result or a helped mark,** and a leg that has lost its mark can earn three stars. That happens if storage is full or blocked, if what's saved is damaged, or if two tabs save within a few milliseconds.
 - **What the page draws, and which move a gesture makes, are only tested.** So is that it gives the rules the right puzzle and list of moves, through Undo, Redo and Restart. The proofs about Mute, about saving only wins and about the offer of a hint do cover the whole page, and rest on Stet's experimental model of one.
+- It's only tested that the offer of a hint goes with its warning, that its half second is read from the clock, and that a later request does get the hint.
 - The trail's saved stars take the length of each campsite's plan as its par. That the two are equal is only tested.
 - The arithmetic that solves a web isn't proved. Its answer is checked each time that a campsite opens, by a check that is proved.
 - Wild campsites and legs are made at random until one passes a check. It's proved that none passes if it breaks a rule or its leg's promise, but only tested that one is always found.
@@ -127,7 +128,7 @@ The proofs stop here:
 - A move, a refusal and a win each send their notes to the speaker. No test listens to what the browser makes of them.
 
     stet prove --thorough
-    stet test --thorough --scripts
+    stet test --thorough --scripts    # The script in test/ needs node and Chromium.
 
 ## The code
 
