@@ -9,7 +9,7 @@ test "the first campsite is drawn in balance" {
   expect tab.texts(css(".peg")) == ["A", "B", "C", "D"]
   expect tab.count(css(".rope")) == 8
 
-  // The middle knot is at the pegs' average, (300, 300), and each corner is halfway to its peg.
+  // The middle knot is at the pegs' average, hole 5,5, and each corner is halfway to its peg.
   expect tab.attribute(css(".marked-knot"), "transform") == "translate(330.0 210.0)"
   expect tab.attribute(css(".pole"), "transform") == "translate(480.0 210.0)"
   expect tab.count(css(`.cord[d="M360.0 120.0 L330.0 210.0"]`)) == 1
@@ -31,8 +31,9 @@ test "the wisps blow the way that the wind shifts the knots" {
   expect tab.texts(css("#wind dd")) == ["fresh, from the southwest"]
   expect tab.count(css(".gust[transform*='rotate(-18)']")) == 12
 
-  // In still air the middle knot is at (3.75, 4.5), and the sun knot at a third of (7.75, 8.5). In
-  // this web a corner drifts twice as far as the wind pushes, which is (0.3, -0.1).
+  // In still air the middle knot is at column 4.75, row 5.5, and the sun knot is at the average of
+  // that, 1,4 and 5,2. In this web a corner drifts twice as far as the wind pushes, which is 0.3
+  // east and 0.1 north.
   expect tab.count(css(".marked-knot[transform='translate(251.0 218.0)']")) == 1
   tab.visit("/?site=1")
   expect tab.count(css(".gust")) == 0
@@ -40,7 +41,7 @@ test "the wisps blow the way that the wind shifts the knots" {
 
 test "the lights are on only while the puzzle is solved" {
   tab = open_tab("/")
-  carry(tab, (5, 1), (9, 1))
+  carry(tab, "6,2", "10,2")
   expect tab.count(css(".bulb")) == 0
   tab.pointer_up()
   expect tab.count(css(".bulb")) == 24

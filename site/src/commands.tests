@@ -5,31 +5,31 @@ with test_tabs
 
 test "the shortcuts do what the help says" {
   tab = open_tab("/")
-  drag(tab, (5, 1), (6, 1))
+  drag(tab, "6,2", "7,2")
   tab.press("ctrl+z")
-  expect is_peg_in(tab, "B", (5, 1))
+  expect is_peg_in(tab, "B", "6,2")
   tab.press("ctrl+shift+z")
-  expect is_peg_in(tab, "B", (6, 1))
+  expect is_peg_in(tab, "B", "7,2")
   press_keys(tab, "r n m h")
   expect text(tab, "#moves") == "0" and text(tab, "h2") == "First Peg"
   expect tab.attribute("Mute", "aria-pressed") == "true" and tab.count(css(".hint")) == 1
-  drag(tab, (5, 1), (9, 1))
+  drag(tab, "6,2", "10,2")
   tab.press("n")
   expect text(tab, "h2") == "Give and Take"
 }
 
 test "an undo in the middle of a drag ends the drag" {
   tab = open_tab("/")
-  drag(tab, (1, 1), (2, 1))
-  carry(tab, (5, 1), (7, 1))
+  drag(tab, "2,2", "3,2")
+  carry(tab, "6,2", "8,2")
   tab.press("ctrl+z")
   tab.pointer_up()
-  expect text(tab, "#moves") == "0" and is_peg_in(tab, "B", (5, 1))
+  expect text(tab, "#moves") == "0" and is_peg_in(tab, "B", "6,2")
 }
 
 test "the game hears no keys while the help is open" {
   tab = open_tab("/")
-  drag(tab, (1, 1), (2, 1))
+  drag(tab, "2,2", "3,2")
   if each(true, false) { tab.click("How to play") } else { tab.press("?") }
   expect tab.is_visible(role(:dialog))
   press_keys(tab, "r escape")

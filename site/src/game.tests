@@ -4,7 +4,7 @@ import test_tabs { BrowserTab, css, open_tab }
 import ./field { Hole, all_holes }
 import ./leg { Leg }
 import ./model { Spot }
-import ./player { carry, is_peg_in, listed, text }
+import ./player { carry, is_peg_in, listed, on_page, text }
 import ./words { letter }
 
 // `selector` picks a kind of element, and `inner` something inside the one at this index.
@@ -74,10 +74,9 @@ fn expect_marks(tab: BrowserTab, site: Campsite, pegs: [Hole]) {
 data Position { pegs: List<Hole>, moves: List<Move> = [] }
 
 fn expect_position(tab: BrowserTab, site: Campsite, position: Position) {
-  for peg, hole in position.pegs { expect is_peg_in(tab, letter(peg), (hole.x, hole.y)) }
+  for peg, hole in position.pegs { expect is_peg_in(tab, letter(peg), on_page(hole)) }
   expect text(tab, "#moves") == "{position.moves.size}"
-  expect listed(tab)
-    == position.moves.map(move => "{letter(move.peg)}{move.to.x + 1},{move.to.y + 1}").join(" ")
+  expect listed(tab) == position.moves.map(move => "{letter(move.peg)}{on_page(move.to)}").join(" ")
   expect_shape(tab, site, position.pegs)
   expect_gauges(tab, site, position.pegs)
   expect (tab.count(css(".award")) == 1) == model.is_solved(site, position.pegs)
@@ -97,7 +96,7 @@ fn drag_at_random(
   to = rng.choice(others.filter(to => open.has(to) == is_allowed)) else panic("there's such a hole")
   layout = model.moved(pegs, [Move { peg, to }])
 
-  carry(tab, (pegs[peg].x, pegs[peg].y), (to.x, to.y))
+  carry(tab, on_page(pegs[peg]), on_page(to))
   lit = open.map(
     hole => ".open-hole[transform='translate({60 * hole.x + 60}.0 {60 * hole.y + 60}.0)']"
   )

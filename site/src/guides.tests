@@ -17,7 +17,7 @@ fn expect_clear_labels(tab: BrowserTab) {
 test "a knot's label doesn't hide the pole that it's near" with test_tabs {
   tab = open_tab("/?site=3")
   tab.set_reduced_motion(true)
-  carry(tab, (4, 1), (1, 0))
+  carry(tab, "5,2", "2,1")
   expect text(tab, ".share") == "63% | 13%"
   expect_clear_labels(tab)
 }
@@ -59,13 +59,13 @@ test "wherever a knot and its pole are, even off the board, the label has a clea
 
 test "a refused hole is marked along with its ropes, until a peg is picked up" with test_tabs {
   tab = open_tab("/?site=3")
-  carry(tab, (4, 1), (1, 0))
+  carry(tab, "5,2", "2,1")
   expect tab.count(css("#refused-hole")) == 0
   tab.pointer_up()
-  expect text(tab, "#status").starts_with("Refused.") and is_peg_in(tab, "A", (4, 1))
+  expect text(tab, "#status").starts_with("Refused.") and is_peg_in(tab, "A", "5,2")
   expect resting_place(tab, "#refused-hole") == "(120.0 60.0)"
   expect tab.count(css(".overstrained")) == 2
-  click_hole(tab, (9, 8))
+  click_hole(tab, "10,9")
   expect tab.count(css("#refused-hole")) == 0
 }
 

@@ -7,7 +7,7 @@ import ./web { Web }
 pub const west_rope = Rope { from: 0, to: 2, limit: 25 }
 pub const east_rope = Rope { from: 2, to: 1, limit: 40 }
 
-// One knot between two pegs, at (2, 4) and (6, 4).
+// One knot between two pegs, in Hole(2, 4) and Hole(6, 4).
 pub fn hammock(wind: Wind = Wind {}) -> Pitch {
   Pitch.raise(hammock_web(), wind, [Hole(2, 4), Hole(6, 4)]) else panic("the ropes hold")
 }

@@ -8,18 +8,19 @@ with test_tabs
 test "a best result is kept until it's beaten" {
   set_time_limit(120s)
   tab = open_tab("/")
-  for x in [5, 6] { drag(tab, (x, 1), (x + 1, 1)) }
-  drag(tab, (7, 1), (9, 1))
+  drag(tab, "6,2", "7,2")
+  drag(tab, "7,2", "8,2")
+  drag(tab, "8,2", "10,2")
   expect text(tab, "#status") == "Supper is served! That took 3 moves, and par is 1."
   expect tab.count(css(".award .earned")) == 1 and text(tab, "#par") == "Best 3 · Par 1"
 
   for _ in 0..2 { tab.click("Undo") }
-  drag(tab, (6, 1), (9, 1))
+  drag(tab, "7,2", "10,2")
   expect tab.count(css(".award .earned")) == 2 and text(tab, "#par") == "Best 2 · Par 1"
 
   tab.click("Undo")
-  drag(tab, (6, 1), (7, 1))
-  drag(tab, (7, 1), (9, 1))
+  drag(tab, "7,2", "8,2")
+  drag(tab, "8,2", "10,2")
   expect tab.count(css(".award .earned")) == 1 and text(tab, "#par") == "Best 2 · Par 1"
 
   tab.reload()
@@ -34,8 +35,8 @@ test "two tabs add to the same logbook, and neither is moved by the other" {
   second.click("Next site")
   play_plan(second, campsites[1])
   expect text(first, "h2") == "First Peg"
-  drag(first, (5, 1), (6, 1))
-  drag(first, (6, 1), (9, 1))
+  drag(first, "6,2", "7,2")
+  drag(first, "7,2", "10,2")
   expect text(first, "#total") == "6 of 36 stars" and text(second, "#total") == "6 of 36 stars"
 }
 
@@ -58,7 +59,7 @@ test "the whole trail can be played in par, and leads to the first hike" {
 test "nothing is saved for a puzzle that's half played, or for one in the wild" {
   set_time_limit(120s)
   tab = open_tab("/?site=2")
-  drag(tab, (3, 0), (5, 0))
+  drag(tab, "4,1", "6,1")
   tab.reload()
   expect text(tab, ".score") == "0 moves Par 2"
   tab.visit("/?wild=1")

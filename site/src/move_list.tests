@@ -61,7 +61,7 @@ test "nothing shifts as the list grows, the latest move is in view, and all can 
   strike(tab, 2)
   moves = "D3,8 D3,7 ".repeat(14).trim()
   expect_moves(tab, moves)
-  expect is_peg_in(tab, "D", (2, 6)) and is_in_view(tab, 2) and tab.is_focused("Strike out move 2")
+  expect is_peg_in(tab, "D", "3,7") and is_in_view(tab, 2) and tab.is_focused("Strike out move 2")
   tab.click("Restart")
   expect_moves(tab, "")
   tab.click("Undo")
@@ -77,11 +77,11 @@ test "a strike takes back an early move alone, as one step for Undo and Redo" {
   play(tab, "D3,8 A2,1 C9,7")
   strike(tab, 1)
   expect_moves(tab, "C9,7")
-  expect is_peg_in(tab, "D", (1, 7)) and is_peg_in(tab, "C", (8, 6))
+  expect is_peg_in(tab, "D", "2,8") and is_peg_in(tab, "C", "9,7")
   expect text(tab, ".pole-gauge dd") == "2.0 paces off | 0.4 paces off"
   tab.click("Undo")
   expect_moves(tab, "D3,8 C9,7")
-  expect is_peg_in(tab, "D", (2, 7))
+  expect is_peg_in(tab, "D", "3,8")
   tab.click("Redo")
   expect_moves(tab, "C9,7")
 
@@ -89,7 +89,7 @@ test "a strike takes back an early move alone, as one step for Undo and Redo" {
   play(tab, "A2,1")
   expect tab.count(css(".award .earned")) == 3 and tab.is_visible("Next site")
   strike(tab, 2)
-  expect is_peg_in(tab, "A", (4, 1)) and text(tab, "#par") == "Best 2 · Par 2"
+  expect is_peg_in(tab, "A", "5,2") and text(tab, "#par") == "Best 2 · Par 2"
   expect tab.count(css(".award")) == 0 and not tab.is_visible("Next site")
   play(tab, "D3,8")
   expect_moves(tab, "C9,7 D3,8")
@@ -101,7 +101,7 @@ test "a strike that leaves a win makes it a shorter one, which is saved" {
   play(tab, "B9,2 B10,2")
   expect tab.count(css(".award .earned")) == 2 and text(tab, "#par") == "Best 2 · Par 1"
   strike(tab, 1)
-  expect is_peg_in(tab, "B", (9, 1))
+  expect is_peg_in(tab, "B", "10,2")
   expect text(tab, "#status") == "Supper is served! That took 1 move, right on par."
   expect tab.count(css(".award .earned")) == 3 and text(tab, "#par") == "Best 1 · Par 1"
   tab.click("Undo")
@@ -118,7 +118,7 @@ test "a strike can win a leg, and isn't help" {
   expect text(tab, ".pole-gauge dd") == "0.3 paces off | 0.3 paces off"
   tab.click("Hint")
   strike(tab, 1)
-  expect is_peg_in(tab, "B", (9, 7))
+  expect is_peg_in(tab, "B", "10,8")
   expect text(tab, "#status") == "Supper is served! That took 2 moves, right on par."
   expect text(tab, "#par") == "Best 2 · Par 2" and text(tab, "#hike-total") == "3 of 12 stars"
   expect tab.is_visible("Leg 1, 3 of 3 stars") and tab.count(css(".helped")) == 0
@@ -145,7 +145,7 @@ test "a move that's left going nowhere goes in the same step" {
   expect_moves(tab, "D3,8 C9,7 D2,8")
   strike(tab, 3)
   expect_moves(tab, "D3,8 C9,7")
-  expect is_peg_in(tab, "D", (2, 7))
+  expect is_peg_in(tab, "D", "3,8")
 }
 
 // Leaves a held peg, a refusal or a hint at the third campsite, and gives the way to see it.
@@ -154,7 +154,7 @@ fn leave_remark(tab: BrowserTab) -> Text {
   match remark {
     ".overstrained" => play(tab, "D11,9")
     ".hint" => tab.click("Hint")
-    else => click_hole(tab, (1, 7))
+    else => click_hole(tab, "2,8")
   }
 
   expect tab.count(css(remark)) > 0
@@ -221,12 +221,12 @@ test "by keyboard, a strike withdraws the offer of a hint, and the focus stays n
   wait(1s)
   tab_to(tab, "Strike out move 2")
   tab.press("enter")
-  expect is_peg_in(tab, "C", (1, 5)) and tab.is_focused("Strike out move 1")
+  expect is_peg_in(tab, "C", "2,6") and tab.is_focused("Strike out move 1")
   tab.press("h")
   expect text(tab, "#status") == warning and tab.count(css(".hint")) == 0
   tab.press("space")
   expect_moves(tab, "")
-  expect is_peg_in(tab, "A", (6, 2)) and tab.is_focused("Undo")
+  expect is_peg_in(tab, "A", "7,3") and tab.is_focused("Undo")
 }
 
 test "holding Enter strikes out one move, even if that takes the focus to Undo" {

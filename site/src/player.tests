@@ -1,27 +1,34 @@
-// Helpers for the page tests. Holes are given as (x, y), counted from 0.
+// Helpers for the page tests.
+//
+// A page test names a hole as the page does. "9,7" is column 9, row 7, counting from 1, and is
+// drawn at 60 times those numbers. "C9,7" is a move of peg C to that hole.
 import test_tabs { BrowserTab, css, wait }
 import ./campsite { Campsite }
 import ./field { Hole, Move, all_holes }
 import ./model
 
-pub fn point_at(tab: BrowserTab, hole: (Int, Int)) {
-  tab.point_at(css("#board"), F64(60 * hole.0 + 60), F64(60 * hole.1 + 60))
+// The rules' own Hole counts from 0, so one from a campsite or the model goes through this.
+pub fn on_page(hole: Hole) -> Text { "{hole.x + 1},{hole.y + 1}" }
+
+pub fn point_at(tab: BrowserTab, hole: Str) {
+  (column, row) = column_and_row(hole)
+  tab.point_at(css("#board"), F64(60 * column), F64(60 * row))
 }
 
-pub fn click_hole(tab: BrowserTab, hole: (Int, Int)) {
+pub fn click_hole(tab: BrowserTab, hole: Str) {
   point_at(tab, hole)
   tab.pointer_down()
   tab.pointer_up()
 }
 
 // Drags a peg, and doesn't let go.
-pub fn carry(tab: BrowserTab, from: (Int, Int), to: (Int, Int)) {
+pub fn carry(tab: BrowserTab, from: Str, to: Str) {
   point_at(tab, from)
   tab.pointer_down()
   point_at(tab, to)
 }
 
-pub fn drag(tab: BrowserTab, from: (Int, Int), to: (Int, Int)) {
+pub fn drag(tab: BrowserTab, from: Str, to: Str) {
   carry(tab, from, to)
   tab.pointer_up()
 }
@@ -29,7 +36,7 @@ pub fn drag(tab: BrowserTab, from: (Int, Int), to: (Int, Int)) {
 pub fn play_plan(tab: BrowserTab, site: Campsite) {
   var pegs = copy site.pegs
   for move in site.plan {
-    drag(tab, (pegs[move.peg].x, pegs[move.peg].y), (move.to.x, move.to.y))
+    drag(tab, on_page(pegs[move.peg]), on_page(move.to))
     pegs[move.peg] = move.to
   }
 }
@@ -48,7 +55,7 @@ pub fn win_in(tab: BrowserTab, site: Campsite, moves: Int) {
   play_plan(tab, Campsite { ..site, plan: detours[..moves - site.plan.size] + site.plan })
 }
 
-// Makes moves such as "A6,1 B9,2", whose columns and rows count from 1, as they do on the page.
+// Makes moves such as "A6,1 B9,2", by dragging each peg from wherever it is.
 pub fn play(tab: BrowserTab, moves: Str) {
   for move in moves.split(' ') { play_move(tab, move) }
 }
@@ -56,13 +63,13 @@ pub fn play(tab: BrowserTab, moves: Str) {
 // The move may also be in words, as in "A to column 6, row 1."
 pub fn play_move(tab: BrowserTab, move: Str) {
   label = tab.name_of(css("[aria-label^='Peg {move[..1]},']"))
-  drag(tab, hole_in(label), hole_in(move))
+  drag(tab, label, move[1..])
 }
 
-// The hole that's named by the two numbers in some words.
-fn hole_in(words: Str) -> (Int, Int) {
-  numbers = words[1..].replace(",", " ").replace(".", "").words().list().filter_map(w => w.to_int())
-  (numbers[0] - 1, numbers[1] - 1)
+// Reads "6,1", or words such as "Peg A, column 6, row 1".
+fn column_and_row(hole: Str) -> (Int, Int) {
+  numbers = hole.replace(",", " ").replace(".", "").words().list().filter_map(word => word.to_int())
+  (numbers[0], numbers[1])
 }
 
 pub fn press_keys(tab: BrowserTab, keys: Str) {
@@ -86,8 +93,9 @@ pub fn listed(tab: BrowserTab) -> Text {
   tab.texts(css("#move-list .short")).map(move => move.replace(" ", "")).join(" ")
 }
 
-pub fn is_peg_in(tab: BrowserTab, letter: Str, hole: (Int, Int)) -> Bool {
-  tab.count(css("[aria-label='Peg {letter}, column {hole.0 + 1}, row {hole.1 + 1}']")) == 1
+pub fn is_peg_in(tab: BrowserTab, letter: Str, hole: Str) -> Bool {
+  (column, row) = column_and_row(hole)
+  tab.count(css("[aria-label='Peg {letter}, column {column}, row {row}']")) == 1
 }
 
 // Where something is drawn, once the ropes have had time to settle.

@@ -6,10 +6,11 @@ import codec
 import sha256
 import test_tabs { open_tab }
 import ./kits { kits }
-import ./player { is_peg_in, play_plan, text }
+import ./player { is_peg_in, on_page, play_plan, text }
 import ./words { letter }
 
 // Everything that makes one puzzle differ from another. A tip may be reworded, so it's left out.
+// These holes are the rules' own, which count from 0.
 fn summary(stop: Stop) -> Text {
   site = stop.campsite()
   puzzle = site.puzzle() else panic("it keeps the rules")
@@ -107,7 +108,7 @@ test "the page makes the same wild campsites and legs" with test_tabs {
   site = place.campsite()
   tab = open_tab("/{place.address()}")
   expect text(tab, "h2") == site.name
-  for peg, hole in site.pegs { expect is_peg_in(tab, letter(peg), (hole.x, hole.y)) }
+  for peg, hole in site.pegs { expect is_peg_in(tab, letter(peg), on_page(hole)) }
   play_plan(tab, site)
   expect text(tab, "#status").ends_with("right on par.")
 }

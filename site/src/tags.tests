@@ -6,7 +6,7 @@ import ./field { Hole, Move, all_holes }
 import ./leg { Leg }
 import ./marks { Mark }
 import ./model
-import ./player { carry, play, text }
+import ./player { carry, on_page, play, text }
 import ./point { Point }
 import ./stop { Stop }
 
@@ -47,7 +47,7 @@ test "so can one that a peg is held over or put on, until it's uncovered" with t
   set_time_limit(120s)
   tab = open_tab("/?site=2")
   tab.set_reduced_motion(true)
-  carry(tab, (0, 6), (4, 1))
+  carry(tab, "1,7", "5,2")
   expect_at_peg(tab, :sun, 2)
   tab.pointer_up()
   expect_at_peg(tab, :sun, 2)
@@ -107,7 +107,7 @@ test "no peg hides a marked knot, however the pegs are bunched up, held or refus
     }) else panic("there are holes")
 
     layout = model.moved(pegs, [Move { peg, to }])
-    carry(tab, (pegs[peg].x, pegs[peg].y), (to.x, to.y))
+    carry(tab, on_page(pegs[peg]), on_page(to))
     most = max(most, expect_all_to_show(tab, site, layout, peg))
     tab.pointer_up()
     if model.is_allowed(site, layout) { pegs = layout }

@@ -7,15 +7,15 @@ with test_tabs
 
 test "going to another campsite leaves nothing of the last one behind" {
   tab = open_tab("/?site=12")
-  drag(tab, (1, 1), (3, 1))
-  click_hole(tab, (0, 5))
+  drag(tab, "2,2", "4,2")
+  click_hole(tab, "1,6")
   tab.click(css("nav a", text: "2"))
   expect text(tab, "h2") == "Give and Take" and text(tab, ".peg") == "A | B | C"
   expect text(tab, ".score") == "0 moves Par 2" and tab.is_disabled("Undo")
   expect text(tab, ".peg[aria-pressed=true]") == ""
     and resting_place(tab, "#peg-0") == "(240.0 60.0)"
   tab.back()
-  expect text(tab, ".eyebrow") == "Campsite 12 of 12" and is_peg_in(tab, "A", (1, 1))
+  expect text(tab, ".eyebrow") == "Campsite 12 of 12" and is_peg_in(tab, "A", "2,2")
 }
 
 test "an address that names no campsite opens the trail" {
