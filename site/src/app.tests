@@ -1,5 +1,6 @@
 import random
 import test_tabs { BoundingBox, BrowserTab, css, open_tab, wait }
+import ./hiker { expect_warning }
 import ./player { carry, play, press_keys, tab_to, text }
 
 with test_tabs
@@ -129,7 +130,7 @@ test "in a short, narrow window, a refusal, a win and a warning are in view with
 
   tab.visit("/?hike=7&leg=1")
   tab.press("h")
-  expect text(tab, "#status").starts_with("A hint here costs")
+  expect_warning(tab)
   expect_in_view(tab, width, height)
 }
 
@@ -198,7 +199,7 @@ test "a hike can be played by keyboard, on a phone either way up" {
   }
 
   tab.press("h")
-  expect text(tab, "#status").starts_with("A hint here costs")
+  expect_warning(tab)
   expect_in_view(tab, width, height)
   wait(500ms)
   tab.press("h")

@@ -1,25 +1,12 @@
-import test_tabs { BrowserTab, css, open_tab, wait }
+// The results and helped marks that are kept for hikes, and where they send the player next.
+import test_tabs { css, open_tab, wait }
 import ./hike { leg_campsite }
+import ./hiker {
+  accept_hint, expect_peg_named, expect_warning, helped_legs, leg_stars, open_leg, store_entries,
+}
 import ./player { play, play_plan, text, win_in }
-import ./campsite { Campsite }
 
 with test_tabs
-
-pub fn open_leg(hike: HikeNumber, number: Int) -> (BrowserTab, Campsite) {
-  tab = open_tab("/?hike={hike}&leg={number}")
-  tab.set_reduced_motion(true)
-  (tab, leg_campsite(Leg(hike, number)))
-}
-
-// How many stars each of the four links draws.
-pub fn leg_stars(tab: BrowserTab) -> List<Int> {
-  List.filled_by(4, i => tab.count(css(".legs li:nth-child({i + 1}) .earned")))
-}
-
-// Stores these members, each of which is a leg's name and its entry.
-pub fn store_entries(tab: BrowserTab, entries: [Text]) {
-  tab.store(:local, "hikes", "\{\"legs\":\{{entries.join(",")}}}")
-}
 
 // An entry for each of these legs, such as "7-3", with a best of five moves.
 fn won(legs: Str) -> List<Text> {
@@ -134,86 +121,6 @@ test "the trail's results carry over, whatever becomes of the hikes'" {
   expect text(tab, "#total") == "6 of 36 stars" and text(tab, "#hike-total") == "3 of 12 stars"
 }
 
-pub const warning = "A hint here costs the third star. Ask again to take it."
-
-pub fn expect_warning(tab: BrowserTab) {
-  expect text(tab, "#status") == warning and tab.count(css(".hint")) == 0
-}
-
-pub fn expect_peg_named(tab: BrowserTab) {
-  expect text(tab, "#status").ends_with("next. Ask again to see where.")
-  expect tab.count(css("#hinted-peg")) == 1 and tab.count(css("#hinted-hole")) == 0
-}
-
-// Asks for a hint, reads the warning, and asks again.
-pub fn accept_hint(tab: BrowserTab) {
-  tab.press("h")
-  wait(500ms)
-  tab.press("h")
-}
-
-// The links that are marked as helped.
-pub fn helped_legs(tab: BrowserTab) -> List<Int> {
-  [1, 2, 3, 4].filter(number => tab.count(css(".legs li:nth-child({number}) .helped")) == 1)
-}
-
-fn make_first_move(tab: BrowserTab, site: Campsite) {
-  play_plan(tab, Campsite { ..site, plan: site.plan[..1] })
-}
-
-test "a warning costs nothing, and three stars make hints free" {
-  set_time_limit(120s)
-  (tab, site) = open_leg(7, 2)
-  tab.click("Hint")
-  expect_warning(tab)
-  wait(1s)
-  make_first_move(tab, site)
-  tab.click("Undo")
-  tab.click("Hint")
-  expect_warning(tab)
-  play_plan(tab, site)
-  expect tab.count(css(".award .earned")) == 3 and text(tab, "#par") == "Best 3 · Par 3"
-
-  tab.click("Restart")
-  tab.click("Hint")
-  expect_peg_named(tab)
-  expect leg_stars(tab) == [0, 3, 0, 0] and helped_legs(tab) == []
-  play_plan(tab, site)
-  expect text(tab, "#status") == "Supper is served! That took 3 moves, right on par."
-  expect tab.count(css(".award .earned")) == 3
-}
-
-test "a move, Undo, Redo, Restart or leaving withdraws the offer of a hint" {
-  set_time_limit(120s)
-  (tab, site) = open_leg(7, 4)
-  make_first_move(tab, site)
-  for step in "Undo Redo Restart move leave reload".words() {
-    tab.press("h")
-    expect_warning(tab)
-    wait(1s)
-    match step {
-      "move" => make_first_move(tab, site)
-      "leave" => {
-        tab.click("Leg 1, 0 of 3 stars")
-        expect text(tab, "#status") != warning
-        tab.back()
-      }
-      "reload" => tab.reload()
-      else => tab.click(step)
-    }
-
-    expect text(tab, "#status") != warning
-  }
-
-  // A key that's held down doesn't ask twice.
-  tab.key_down("h")
-  wait(1s)
-  tab.key_repeat("h")
-  tab.key_up("h")
-  expect_warning(tab)
-  expect tab.stored(:local, "hikes") is none
-}
-
 test "a helped leg stays marked through a reload, and earns two stars for par" {
   set_time_limit(120s)
   (tab, site) = open_leg(7, 3)
@@ -268,7 +175,7 @@ test "a hint in one tab costs the star in another, unless that has earned it alr
   }
 }
 
-test "that holds before a tab has heard of the other's save" {
+test "a hint or a win goes by what another tab has saved, even before this one has heard of it" {
   set_time_limit(120s)
   (tab, site) = open_leg(7, 1)
   tab.press("h")

@@ -1,4 +1,5 @@
 import test_tabs { BoundingBox, BrowserTab, css, open_blank_tab, open_tab, wait }
+import ./hiker { expect_warning }
 import ./player { click_hole, is_peg_in, listed, play, press_keys, tab_to, text }
 
 with test_tabs
@@ -213,17 +214,16 @@ test "par can't be beaten by striking out the move that let two pegs trade place
 test "by keyboard, a strike withdraws the offer of a hint, and the focus stays near" {
   set_time_limit(120s)
   tab = open_tab("/?hike=7&leg=2")
-  warning = "A hint here costs the third star. Ask again to take it."
   tab_to(tab, css("#peg-0"))
   press_keys(tab, "left left up enter tab tab down down enter h")
   expect_moves(tab, "A5,2 C2,8")
-  expect text(tab, "#status") == warning
+  expect_warning(tab)
   wait(1s)
   tab_to(tab, "Strike out move 2")
   tab.press("enter")
   expect is_peg_in(tab, "C", "2,6") and tab.is_focused("Strike out move 1")
   tab.press("h")
-  expect text(tab, "#status") == warning and tab.count(css(".hint")) == 0
+  expect_warning(tab)
   tab.press("space")
   expect_moves(tab, "")
   expect is_peg_in(tab, "A", "7,3") and tab.is_focused("Undo")

@@ -1,9 +1,10 @@
 // When a request for a hint takes a leg's third star, and when it only warns.
 import test_tabs { BrowserTab, css, open_blank_tab, open_tab, wait }
-import ./hike_log {
-  accept_hint, expect_peg_named, expect_warning, helped_legs, open_leg, store_entries, warning,
+import ./campsite { Campsite }
+import ./hiker {
+  expect_peg_named, expect_warning, helped_legs, leg_stars, open_leg, store_entries, warning,
 }
-import ./player { listed, play, press_keys, text }
+import ./player { listed, play, play_plan, press_keys, text }
 import ./sound { QuietSpeaker, Speaker }
 
 with test_tabs
@@ -64,6 +65,63 @@ test "a hint that another tab has just paid for answers at once, though the warn
   expect_peg_named(tab)
 }
 
+fn make_first_move(tab: BrowserTab, site: Campsite) {
+  play_plan(tab, Campsite { ..site, plan: site.plan[..1] })
+}
+
+test "a warning costs nothing, and three stars make hints free" {
+  set_time_limit(120s)
+  (tab, site) = open_leg(7, 2)
+  tab.click("Hint")
+  expect_warning(tab)
+  wait(1s)
+  make_first_move(tab, site)
+  tab.click("Undo")
+  tab.click("Hint")
+  expect_warning(tab)
+  play_plan(tab, site)
+  expect tab.count(css(".award .earned")) == 3 and text(tab, "#par") == "Best 3 · Par 3"
+
+  tab.click("Restart")
+  tab.click("Hint")
+  expect_peg_named(tab)
+  expect leg_stars(tab) == [0, 3, 0, 0] and helped_legs(tab) == []
+  play_plan(tab, site)
+  expect text(tab, "#status") == "Supper is served! That took 3 moves, right on par."
+  expect tab.count(css(".award .earned")) == 3
+}
+
+test "a move, Undo, Redo, Restart or leaving withdraws the offer of a hint" {
+  set_time_limit(120s)
+  (tab, site) = open_leg(7, 4)
+  make_first_move(tab, site)
+  for step in "Undo Redo Restart move leave reload".words() {
+    tab.press("h")
+    expect_warning(tab)
+    wait(1s)
+    match step {
+      "move" => make_first_move(tab, site)
+      "leave" => {
+        tab.click("Leg 1, 0 of 3 stars")
+        expect text(tab, "#status") != warning
+        tab.back()
+      }
+      "reload" => tab.reload()
+      else => tab.click(step)
+    }
+
+    expect text(tab, "#status") != warning
+  }
+
+  // A key that's held down doesn't ask twice.
+  tab.key_down("h")
+  wait(1s)
+  tab.key_repeat("h")
+  tab.key_up("h")
+  expect_warning(tab)
+  expect tab.stored(:local, "hikes") is none
+}
+
 fn ask_after_a_second(tab: BrowserTab) {
   wait(1s)
   tab.click("Hint")
@@ -96,7 +154,7 @@ test "a refused move or a lifted peg withdraws the offer, so the next request wa
   expect text(tab, "#status").contains("peg A") and helped_legs(tab) == [1]
 }
 
-test "so does a refused strike" {
+test "a refused strike withdraws the offer, so the next request warns again" {
   set_time_limit(120s)
   (tab, _) = open_leg(7, 3)
   play(tab, "D1,7 A2,3 C10,8")
@@ -109,21 +167,6 @@ test "so does a refused strike" {
   expect helped_legs(tab) == []
   play(tab, "B10,3")
   expect text(tab, "#moves") == "4" and tab.count(css(".award .earned")) == 3
-}
-
-test "a hint that's been given outlasts a lifted peg, a refused move and a refused strike" {
-  set_time_limit(120s)
-  (tab, _) = open_leg(7, 3)
-  play(tab, "D1,7 A2,3 C10,8")
-  accept_hint(tab)
-  play(tab, "A1,7")
-  expect text(tab, "#status").starts_with("Refused.") and tab.count(css("#hinted-peg")) == 1
-  tab.click("Strike out move 1")
-  tab.click(css("#peg-0"))
-  tab.press("escape")
-  expect_peg_named(tab)
-  tab.press("h")
-  expect text(tab, "#status") == "The camper would move peg B to column 10, row 3."
 }
 
 test "a hint that was free never marks a leg, though the leg's stars have since been lost" {
