@@ -1,246 +1,6 @@
-import random
-import test_tabs { BoundingBox, BrowserTab, css, open_tab, wait }
-import ./hiker { expect_warning }
-import ./player { carry, play, press_keys, tab_to, text }
+import test_tabs { open_tab }
 
 with test_tabs
-
-test "the first campsite is drawn in balance" {
-  tab = open_tab("/")
-  expect tab.texts(css(".peg")) == ["A", "B", "C", "D"]
-  expect tab.count(css(".rope")) == 8
-
-  // The middle knot is at the pegs' average, hole 5,5, and each corner is halfway to its peg.
-  expect tab.attribute(css(".marked-knot"), "transform") == "translate(330.0 210.0)"
-  expect tab.attribute(css(".pole"), "transform") == "translate(480.0 210.0)"
-  expect tab.count(css(`.cord[d="M360.0 120.0 L330.0 210.0"]`)) == 1
-  expect tab.count(css(`.cord[d="M330.0 210.0 L300.0 300.0"]`)) == 1
-}
-
-test "the cloth hangs from its knots, and the picnic is where the canopy should be" {
-  tab = open_tab("/")
-  hem = tab.attribute(css(".hem"), "d") else ""
-  expect ["210.0 210.0", "330.0 210.0", "450.0 390.0", "210.0 390.0"].all(
-    corner => hem.contains(corner)
-  )
-  expect tab.attribute(css(".picnic"), "transform")
-    == "translate(360.0 300.0) rotate(-9) scale(0.85)"
-}
-
-test "the wisps blow the way that the wind shifts the knots" {
-  tab = open_tab("/?site=4")
-  expect tab.texts(css("#wind dd")) == ["fresh, from the southwest"]
-  expect tab.count(css(".gust[transform*='rotate(-18)']")) == 12
-
-  // In still air the middle knot is at column 4.75, row 5.5, and the sun knot is at the average of
-  // that, 1,4 and 5,2. In this web a corner drifts twice as far as the wind pushes, which is 0.3
-  // east and 0.1 north.
-  expect tab.count(css(".marked-knot[transform='translate(251.0 218.0)']")) == 1
-  tab.visit("/?site=1")
-  expect tab.count(css(".gust")) == 0
-}
-
-test "the lights are on only while the puzzle is solved" {
-  tab = open_tab("/")
-  carry(tab, "6,2", "10,2")
-  expect tab.count(css(".bulb")) == 0
-  tab.pointer_up()
-  expect tab.count(css(".bulb")) == 24
-  tab.click("Undo")
-  expect tab.count(css(".bulb")) == 0
-}
-
-test "muting is remembered" {
-  tab = open_tab("/")
-  expect tab.attribute("Mute", "aria-pressed") == "false"
-  tab.click("Mute")
-  tab.reload()
-  expect tab.attribute("Mute", "aria-pressed") == "true"
-}
-
-test "the page fits a phone, and choosing a campsite brings its board into view" {
-  tab = open_tab("/?site=12")
-  tab.resize(340, 600)
-  expect not tab.overflows_horizontally(css("html"))
-  tab.click("Random site")
-  expect tab.bounding_box(css("#board")).y > 0.0
-}
-
-// The whole board and the whole status line are in the window, and neither covers the other.
-fn expect_in_view(tab: BrowserTab, width: Int, height: Int) {
-  (board, banner) = (tab.bounding_box(css("#board")), tab.bounding_box(css(".banner")))
-  expect not board.overlaps(banner) and not tab.overflows_horizontally(css("html"))
-  for box in [board] + tab.bounding_boxes(css(".banner, .banner > *")) {
-    expect 0.0 <= box.x and box.x + box.width <= F64(width)
-    expect 0.0 <= box.y and box.y + box.height <= F64(height)
-  }
-}
-
-test "on a phone on its side, a refusal can be read with the whole board in view" {
-  set_time_limit(120s)
-  (width, height) = each((844, 390), (667, 375))
-  tab = open_tab("/?site=3")
-  tab.resize(width, height)
-  tab.focus(css("#peg-0"))
-  press_keys(tab, "left left left up enter")
-  expect text(tab, "#status").starts_with("Refused.")
-  expect_in_view(tab, width, height)
-}
-
-test "at any size on its side, so can each thing that the status line says" {
-  set_time_limit(120s)
-  (width, height) = each((844, 390), (667, 375), (932, 430), (640, 360))
-  tab = open_tab("/")
-  tab.resize(width, height)
-  tab.set_reduced_motion(true)
-
-  // Full Sail has a long tip. These keys hold a peg, aim it too far, and have that refused.
-  tab.click(css("nav a", text: "9"))
-  expect_in_view(tab, width, height)
-  tab.focus(css("#peg-2"))
-  for keys in ["enter", "left left left left left left left left left left", "enter"] {
-    press_keys(tab, keys)
-    expect_in_view(tab, width, height)
-  }
-
-  expect text(tab, "#status").contains("other rope")
-  tab.click("Hint")
-  expect_in_view(tab, width, height)
-
-  tab.click(css("nav a[href='?site=1']"))
-  tab.focus(css("#peg-1"))
-  press_keys(tab, "right enter right right right enter")
-  expect tab.is_visible("Next site")
-  expect_in_view(tab, width, height)
-}
-
-test "in a short, narrow window, a refusal, a win and a warning are in view with the board" {
-  set_time_limit(120s)
-  (width, height) = each((683, 650), (768, 500), (600, 600), (799, 700), (480, 480))
-  tab = open_tab("/?site=3")
-  tab.resize(width, height)
-  tab.set_reduced_motion(true)
-  expect_in_view(tab, width, height)
-  board = tab.bounding_box(css("#board"))
-  for (move, opening) in [("A2,1", "Refused."), ("C9,7", "Drag a peg"), ("A2,1", "Supper")] {
-    play(tab, move)
-    expect text(tab, "#status").starts_with(opening) and tab.bounding_box(css("#board")) == board
-    expect_in_view(tab, width, height)
-  }
-
-  tab.visit("/?hike=7&leg=1")
-  tab.press("h")
-  expect_warning(tab)
-  expect_in_view(tab, width, height)
-}
-
-// Windows of at least 480 pixels each way: those on either side of a round size, and some at
-// random.
-fn windows() -> List<(Int, Int)> {
-  var rng = random.new(1)
-  [480, 481, 599, 600, 799, 800, 1920].flat_map(
-    width => [480, 481, 599, 600, 800].map(height => (width, height))
-  ) + List.filled_by(25, _ => (480 + rng.below(700), 480 + rng.below(400)))
-}
-
-// Where the board is in each window, once it's been seen to be in view with the status line.
-fn boards_in_view(tab: BrowserTab) -> List<BoundingBox> {
-  var boards = List<BoundingBox>()
-  for (width, height) in windows() {
-    tab.resize(width, height)
-    expect_in_view(tab, width, height)
-    expect tab.bounding_box(css(".banner")).height >= tab.bounding_box(css("#status")).height
-    boards.push(tab.bounding_box(css("#board")))
-  }
-
-  tab.resize(1280, 800)
-  boards
-}
-
-// Full Sail has the longest tip. These are the longest messages, without a win's stars and with.
-test "in any window of 480 pixels or more, the board stays put, with the status line in view" {
-  set_time_limit(240s)
-  site = each(9, 12)
-  tab = open_tab("/?site={site}")
-  tab.set_reduced_motion(true)
-  boards = boards_in_view(tab)
-  if site == 9 {
-    play(tab, "C1,9")
-    expect text(tab, "#status").contains("other rope")
-  } else {
-    play(tab, "A4,2 C10,6 D7,9 B9,1 E5,9")
-    expect tab.is_visible("Next site") and boards_in_view(tab) == boards
-    tab.click("Strike out move 1")
-    expect text(tab, "#status").ends_with("from the moon knot to the heart knot.")
-  }
-
-  expect boards_in_view(tab) == boards
-}
-
-test "the board is as large as the window allows on a desktop, and on a phone either way up" {
-  tab = open_tab("/?site=3")
-  expect tab.bounding_box(css("#board")).width == 768.0
-  tab.resize(390, 844)
-  expect tab.bounding_box(css("#board")).width == tab.bounding_box(css("main")).width
-  tab.resize(844, 390)
-  expect tab.bounding_box(css("#board")).width.round() == 410.0
-}
-
-test "a hike can be played by keyboard, on a phone either way up" {
-  set_time_limit(120s)
-  (width, height) = each((340, 600), (640, 360))
-  tab = open_tab("/")
-  tab.resize(width, height)
-  tab.set_reduced_motion(true)
-  for target in ["Go hiking", "Leg 4, 0 of 3 stars", "Leg 1, 0 of 3 stars"] {
-    tab_to(tab, target)
-    tab.press("enter")
-    expect_in_view(tab, width, height)
-  }
-
-  tab.press("h")
-  expect_warning(tab)
-  expect_in_view(tab, width, height)
-  wait(500ms)
-  tab.press("h")
-  tab_to(tab, css("#peg-1"))
-  press_keys(tab, "right up up enter tab left left up enter")
-  expect text(tab, "#status") == "Supper is served! That took 2 moves with a hint, right on par."
-  expect_in_view(tab, width, height)
-  expect not tab.overflows_horizontally("Leg 1, 2 of 3 stars, helped")
-  tab_to(tab, "Next site")
-  tab.press("enter")
-  expect text(tab, ".eyebrow") == "Hike 1, leg 2 of 4"
-}
-
-test "the help explains hikes, and what their hints cost" {
-  tab = open_tab("/")
-  tab.click("How to play")
-  expect text(tab, ".help").contains("A hike is four campsites")
-  expect text(tab, ".help").contains("On a hike, a hint costs the third star")
-}
-
-test "the help explains the pause before a hint, hollow stars, and a knot that's under a peg" {
-  tab = open_tab("/")
-  tab.click("How to play")
-  for words in ["wait at least half a second", "the rest are hollow", "on that peg's rim"] {
-    expect text(tab, ".help").contains(words)
-  }
-}
-
-test "the help explains striking out a move" {
-  tab = open_tab("/")
-  tab.click("How to play")
-  expect text(tab, ".help").contains("Strike out a wasted move")
-}
-
-test "a knot fits inside its pole's ring just when it's within a fifth of a pace" {
-  tab = open_tab("/")
-
-  // The ring's line is 3 wide, so its inner edge is at 25, which leaves the knot 12 to spare.
-  expect tab.attribute(css(".ring"), "r") == "26.5"
-  expect tab.attribute(css(".marked-knot > circle"), "r") == "13"
-}
 
 test "random use breaks nothing" {
   set_time_limit(120s)

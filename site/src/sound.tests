@@ -49,3 +49,11 @@ test "a strike chimes just when it leaves a win" {
     expect Speaker.play.calls.size == before + 5
   }
 }
+
+test "muting is remembered" {
+  tab = open_tab("/")
+  expect tab.attribute("Mute", "aria-pressed") == "false"
+  tab.click("Mute")
+  tab.reload()
+  expect tab.attribute("Mute", "aria-pressed") == "true"
+}
