@@ -1,5 +1,5 @@
 import random
-import ./campsite { Campsite }
+import ./campsite { Campsite, pitch_of, puzzle_of }
 import ./field { all_holes }
 import ./model
 import ./par { par_of, par_route }
@@ -25,7 +25,7 @@ fn follow_advice(puzzle: Puzzle, pitch: Pitch) -> Int {
 // By the slow model, the fewest moves to a solution, if each is to a hole that the camper had that
 // peg in, or that a short cut to par uses.
 fn fewest_moves(site: Campsite, pegs: [Hole]) -> Int? {
-  short_cut = par_route(site.puzzle() else panic("it keeps the rules"))
+  short_cut = par_route(puzzle_of(site))
   choices =
     short_cut + site.plan + List.filled_by(pegs.size, peg => Move { peg, to: site.pegs[peg] })
   var tried = Set<List<Hole>>(), latest: List<List<Hole>> = [pegs.list()], moves = 0
@@ -69,12 +69,12 @@ fn quickest_win(puzzle: Puzzle, pitch: Pitch) -> Int? {
 }
 
 fn expect_best_advice(site: Campsite, pitch: Pitch) {
-  puzzle = site.puzzle() else panic("it keeps the rules")
+  puzzle = puzzle_of(site)
   if fewest_moves(site, pitch.pegs) is some(moves) { expect follow_advice(puzzle, pitch) <= moves }
 }
 
 fn strayed(site: Campsite, strays: Strays) -> Pitch {
-  var pitch = site.pitch() else panic("it keeps the rules")
+  var pitch = pitch_of(site)
   for (choice, east, south) in strays {
     peg = Int(choice) % pitch.pegs.size
     _ = pitch.make(Move { peg, to: pitch.pegs[peg].shifted(east % 4, south % 4) })
@@ -84,19 +84,19 @@ fn strayed(site: Campsite, strays: Strays) -> Pitch {
 }
 
 test "from the start, the advice solves each campsite in par" {
-  puzzle = campsites[each(0..campsites.size)].puzzle() else panic("it keeps the rules")
+  puzzle = puzzle_of(campsites[each(0..campsites.size)])
   expect follow_advice(puzzle, puzzle.start) == par_of(puzzle)
 }
 
-test "from the start, it solves a wild campsite in par" (number: Int) {
-  puzzle = wild_campsite(number).puzzle() else panic("it keeps the rules")
+test "from the start, the advice solves any wild campsite in par" (number: Int) {
+  puzzle = puzzle_of(wild_campsite(number))
   expect follow_advice(puzzle, puzzle.start) == par_of(puzzle)
 }
 
 test "after any one stray move there's advice, which takes at most one more than par" {
   set_time_limit(120s)
   site = each(campsites[each(0..campsites.size)], wild_campsite(each(0..12)))
-  puzzle = site.puzzle() else panic("it keeps the rules")
+  puzzle = puzzle_of(site)
   par = par_of(puzzle)
   for peg in 0..site.pegs.size {
     for to in all_holes {
@@ -111,14 +111,17 @@ test "after stray moves, the advice is as good as the model's" (number: u8, stra
   expect_best_advice(site, strayed(site, strays))
 }
 
-test "so is the advice in the wild" (number: Int, strays: Strays) {
+test "after stray moves in the wild, the advice is as good as the model's" (
+  number: Int,
+  strays: Strays,
+) {
   site = wild_campsite(number)
   expect_best_advice(site, strayed(site, strays))
 }
 
 // Straying from the goal finds more positions that are near a win than straying from the start.
 fn expect_quickest_advice(site: Campsite, strays: Strays) {
-  puzzle = site.puzzle() else panic("it keeps the rules")
+  puzzle = puzzle_of(site)
   pitch = strayed(Campsite { ..site, pegs: puzzle.goal.pegs }, strays)
   if quickest_win(puzzle, pitch) is some(moves) { expect follow_advice(puzzle, pitch) == moves }
 }
@@ -128,7 +131,10 @@ test "where one or two moves can win, the advice takes no more" (number: u8, str
   expect_quickest_advice(campsites[Int(number) % campsites.size], strays)
 }
 
-test "it takes no more in the wild" (number: Int, strays: Strays) {
+test "where one or two moves can win in the wild, the advice takes no more" (
+  number: Int,
+  strays: Strays,
+) {
   set_time_limit(120s)
   expect_quickest_advice(wild_campsite(number), strays)
 }
@@ -145,7 +151,7 @@ fn scrambled(puzzle: Puzzle, moves: Int, seed: Int) -> Round {
 }
 
 fn expect_advice_wins(site: Campsite, moves: Int, seed: Int) {
-  puzzle = site.puzzle() else panic("it keeps the rules")
+  puzzle = puzzle_of(site)
   var round = scrambled(puzzle, moves, seed), seen = Set<List<Hole>>()
   while not model.is_solved(site, round.pitch.pegs) {
     expect not seen.has(round.pitch.pegs)
@@ -161,25 +167,29 @@ test "however the pegs are scrambled, the advice wins, and never comes back to a
   for seed in 0..60 { expect_advice_wins(site, 4 + seed % 30, seed) }
 }
 
-test "it makes par at any leg of a hike, and wins there after any scramble" (
+test "the advice makes par at any leg of a hike, and wins there after any scramble" (
   leg: Leg,
   moves: u8,
   seed: Int,
 ) {
   set_time_limit(120s)
   site = leg_campsite(leg)
-  puzzle = site.puzzle() else panic("it keeps the rules")
+  puzzle = puzzle_of(site)
   expect follow_advice(puzzle, puzzle.start) == leg.number + 1
   expect_advice_wins(site, moves, seed)
 }
 
-test "it wins at any wild campsite, after any scramble" (number: Int, moves: u8, seed: Int) {
+test "the advice wins at any wild campsite, after any scramble" (
+  number: Int,
+  moves: u8,
+  seed: Int,
+) {
   set_time_limit(120s)
   expect_advice_wins(wild_campsite(number), moves, seed)
 }
 
 test "a step back skips a detour" {
-  start = campsites[0].pitch() else panic("it keeps the rules")
+  start = pitch_of(campsites[0])
   var round = Round(start)
   for (peg, x, y) in [(0, 2, 1), (1, 6, 1), (0, 3, 1), (1, 7, 1), (0, 2, 1)] {
     expect round.play(Move { peg, to: Hole(x, y) }) is none

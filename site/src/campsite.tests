@@ -3,6 +3,13 @@ import ./model
 import ./trail { campsites }
 import ./wild { wild_campsite }
 
+// Any test may use these two, for a campsite that it knows to keep the rules.
+pub fn puzzle_of(site: Campsite) -> Puzzle {
+  site.puzzle() else panic("{site.name} makes no puzzle")
+}
+
+pub fn pitch_of(site: Campsite) -> Pitch { site.pitch() else panic("{site.name} can't be pitched") }
+
 fn expect_same_shape(site: Campsite, pitch: Pitch, pegs: [Hole]) {
   expect pitch.pegs == pegs
   pace = F64(pitch.shape.tenth * 10)
@@ -29,7 +36,7 @@ fn try_move(site: Campsite, puzzle: Puzzle, edit pitch: Pitch, move: Move) {
 }
 
 fn wander(site: Campsite, steps: [(u8, i8, i8)]) {
-  puzzle = site.puzzle() else panic("it keeps the rules")
+  puzzle = puzzle_of(site)
   var pitch = copy puzzle.start
   expect_same_shape(site, pitch, site.pegs)
   for (choice, east, south) in steps {
@@ -41,11 +48,14 @@ fn wander(site: Campsite, steps: [(u8, i8, i8)]) {
   }
 }
 
-test "shapes and refusals match a slow model" (site: u8, steps: [(u8, i8, i8); 6]) {
+test "shapes and refusals on the trail match the slow model" (site: u8, steps: [(u8, i8, i8); 6]) {
   wander(campsites[Int(site) % campsites.size], steps)
 }
 
-test "they match it in the wild too" (number: Int, steps: [(u8, i8, i8); 6]) {
+test "shapes and refusals in the wild match the slow model" (
+  number: Int,
+  steps: [(u8, i8, i8); 6],
+) {
   wander(wild_campsite(number), steps)
 }
 
@@ -53,7 +63,7 @@ test "they match it in the wild too" (number: Int, steps: [(u8, i8, i8); 6]) {
 test "every move from a solved campsite matches the model" {
   set_time_limit(120s)
   site = campsites[each(0..campsites.size)]
-  puzzle = site.puzzle() else panic("it keeps the rules")
+  puzzle = puzzle_of(site)
   for peg in 0..site.pegs.size {
     for to in all_holes {
       var pitch = copy puzzle.goal
@@ -68,7 +78,7 @@ fn expect_plan_works(site: Campsite) {
   }
 
   expect not model.is_solved(site, site.pegs)
-  puzzle = site.puzzle() else panic("it keeps the rules")
+  puzzle = puzzle_of(site)
   expect_same_shape(site, puzzle.goal, model.moved(site.pegs, site.plan))
 }
 
@@ -76,4 +86,6 @@ test "the model allows each plan on the trail, and puts the poles in the same pl
   expect_plan_works(campsites[each(0..campsites.size)])
 }
 
-test "it allows each plan in the wild" (number: Int) { expect_plan_works(wild_campsite(number)) }
+test "the model allows any plan in the wild, and puts the poles in the same places" (number: Int) {
+  expect_plan_works(wild_campsite(number))
+}

@@ -69,7 +69,8 @@ test "a refused hole is marked along with its ropes, until a peg is picked up" w
   expect tab.count(css("#refused-hole")) == 0
 }
 
-test "a taken hole is marked too, for just as long as its refusal shows" with test_tabs {
+test "a hole that's refused as taken is marked for just as long as its refusal shows"
+    with test_tabs {
   set_time_limit(120s)
   tab = open_tab("/")
   play(tab, "A3,2 A6,2")

@@ -21,7 +21,7 @@ test "each leg of the first hundred hikes is exactly as hard as it promises" {
   expect_usual_rules(site)
 }
 
-test "so is any other" (leg: Leg) {
+test "any leg of any hike is exactly as hard as it promises" (leg: Leg) {
   set_time_limit(120s)
   site = leg_campsite(leg)
   expect is_as_hard_as_leg(site, leg.number)

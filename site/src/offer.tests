@@ -40,7 +40,7 @@ test "quick requests only leave the warning showing, so the leg can still earn t
   }
 }
 
-test "a later request takes the hint, and a hint that costs nothing answers at once" {
+test "a request after a pause takes the hint, and a hint that costs nothing answers at once" {
   set_time_limit(120s)
   (tab, _) = open_leg(7, 1)
   tab.click("Hint")

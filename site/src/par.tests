@@ -3,7 +3,7 @@
 //
 // Trying every series of moves would take too long. So this first lists every layout that solves
 // the puzzle, and then tries only the moves that leave one of those within reach.
-import ./campsite { Campsite }
+import ./campsite { Campsite, puzzle_of }
 import ./field { all_holes }
 import ./hammock { hammock }
 import ./puzzle { pole_reach }
@@ -70,7 +70,7 @@ pub fn can_reach(pitch: Pitch, layouts: [List<Hole>], moves: Int) -> Bool {
 }
 
 fn expect_true_par(site: Campsite) {
-  puzzle = site.puzzle() else panic("it keeps the rules")
+  puzzle = puzzle_of(site)
   (layouts, par) = (solving_layouts(puzzle), par_of(puzzle))
   expect can_reach(puzzle.start, layouts, par)
   expect not can_reach(puzzle.start, layouts, par - 1)
@@ -84,15 +84,17 @@ test "par is the fewest moves that can solve each campsite on the trail" {
   expect site.puzzle().map(puzzle => par_of(puzzle)) == site.plan.size
 }
 
-test "it's the fewest at each of the first hundred wild campsites" {
+test "par is the fewest moves at each of the first hundred wild campsites" {
   set_time_limit(120s)
   expect_true_par(wild_campsite(each(0..100)))
 }
 
-test "it's the fewest at any other" (number: Int) { expect_true_par(wild_campsite(number)) }
+test "par is the fewest moves at any wild campsite" (number: Int) {
+  expect_true_par(wild_campsite(number))
+}
 
 // If the search overlooked a layout or a move, a par that could be beaten would pass.
-test "the search lists every layout that solves a small puzzle, and finds a short cut" {
+test "the second search lists every layout that solves a small puzzle, and finds a short cut" {
   detour: List<Move> = [Move { peg: 0, to: Hole(2, 5) }, Move { peg: 1, to: Hole(6, 5) }]
   puzzle = Puzzle.set(hammock(), detour, [2]) else panic("the plan is allowed")
   layouts = solving_layouts(puzzle)
@@ -106,8 +108,8 @@ test "the search lists every layout that solves a small puzzle, and finds a shor
   expect can_reach(puzzle.start, layouts, 1) and not can_reach(puzzle.start, layouts, 0)
 }
 
-test "it lists every solving layout that's one move from a campsite's goal" {
-  puzzle = campsites[each(0..campsites.size)].puzzle() else panic("it keeps the rules")
+test "the second search lists every solving layout that's one move from a campsite's goal" {
+  puzzle = puzzle_of(campsites[each(0..campsites.size)])
   layouts = solving_layouts(puzzle)
   for peg in 0..puzzle.goal.pegs.size {
     for to in all_holes {

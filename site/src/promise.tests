@@ -1,6 +1,6 @@
 // Reads each promise word for word, against a list of every win in par. That comes from the second
 // search in par.tests, and shares no code with the check.
-import ./campsite { Campsite }
+import ./campsite { Campsite, puzzle_of }
 import ./field { all_holes }
 import ./par { can_reach, pegs_left_to_move, solving_layouts }
 import ./trail { campsites }
@@ -33,7 +33,7 @@ fn wins_in_every_order(puzzle: Puzzle, pitch: Pitch, moves: [Move]) -> Bool {
 }
 
 pub fn is_as_hard_as_leg(site: Campsite, leg: LegNumber) -> Bool {
-  puzzle = site.puzzle() else panic("it keeps the rules")
+  puzzle = puzzle_of(site)
   (layouts, par) = (solving_layouts(puzzle), [2, 3, 4, 5][leg - 1])
   if can_reach(puzzle.start, layouts, par - 1) { return false }
   wins = all_routes(puzzle.start, layouts, par)
@@ -45,7 +45,7 @@ pub fn is_as_hard_as_leg(site: Campsite, leg: LegNumber) -> Bool {
 }
 
 fn legs_that_it_could_be(site: Campsite) -> List<Int> {
-  puzzle = site.puzzle() else panic("it keeps the rules")
+  puzzle = puzzle_of(site)
   legs = [1, 2, 3, 4].filter(leg => keeps_promise(puzzle, leg))
   expect legs == [1, 2, 3, 4].filter(leg => is_as_hard_as_leg(site, leg))
   legs

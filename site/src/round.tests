@@ -1,4 +1,5 @@
 import random
+import ./campsite { puzzle_of }
 import ./field { all_holes }
 import ./hammock { hammock, west_rope }
 import ./model
@@ -36,7 +37,7 @@ test "the move that frees a hole can't be struck out" {
 }
 
 test "no move of a win in par can be struck out to leave a win" {
-  puzzle = campsites[each(0..campsites.size)].puzzle() else panic("it keeps the rules")
+  puzzle = puzzle_of(campsites[each(0..campsites.size)])
   for struck in 0..puzzle.plan.size {
     var round = round_of(puzzle.start, puzzle.plan)
     expect round.strike(puzzle.start, struck) is not none or not puzzle.is_solved_by(round.pitch)
@@ -47,7 +48,7 @@ test "strikes agree with the model, in rounds that often come back to a hole" {
   set_time_limit(120s)
   number = each(0..campsites.size)
   site = campsites[number]
-  start = (site.puzzle() else panic("it keeps the rules")).start
+  start = puzzle_of(site).start
   var rng = random.new(number), round = Round(start), losses = Set<Int>()
   holes = site.pegs + site.plan.map(move => move.to) + [all_holes[49]]
   while round.moves() < 30 {

@@ -31,7 +31,7 @@ test "a move twangs, a refusal creaks and a win chimes" {
   expect notes_heard(open_tab("/")) == [2, 4, 5]
 }
 
-test "Mute silences them all, even from another tab, until it's turned off" {
+test "Mute silences every sound, even from another tab, until it's turned off" {
   tab = open_tab("/")
   (if each(true, false) { tab } else { open_tab("/") }).click("Mute")
   expect notes_heard(tab) == [0, 0, 0]

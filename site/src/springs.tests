@@ -1,8 +1,9 @@
+import ./campsite { puzzle_of }
 import ./point { points_of }
 import ./trail { campsites }
 
 test "every web comes to rest on its exact shape within two seconds, at any frame rate" {
-  puzzle = campsites[each(0..campsites.size)].puzzle() else panic("it keeps the rules")
+  puzzle = puzzle_of(campsites[each(0..campsites.size)])
   rate = each(20, 60, 240)
   goal = points_of(puzzle.goal.shape)
   var springs = Springs.at_rest(points_of(puzzle.start.shape))

@@ -5,6 +5,7 @@
 import codec
 import sha256
 import test_tabs { open_tab }
+import ./campsite { puzzle_of }
 import ./kits { kits }
 import ./player { is_peg_in, on_page, play_plan, text }
 import ./words { letter }
@@ -13,7 +14,7 @@ import ./words { letter }
 // These holes are the rules' own, which count from 0.
 fn summary(stop: Stop) -> Text {
   site = stop.campsite()
-  puzzle = site.puzzle() else panic("it keeps the rules")
+  puzzle = puzzle_of(site)
   start = puzzle.start
   pegs = start.pegs.map(hole => "{hole.x},{hole.y}").join(" ")
   plan = puzzle.plan.map(move => "{letter(move.peg)}{move.to.x},{move.to.y}").join(" ")
@@ -48,7 +49,7 @@ test "a wild campsite is the one that its number has always given" {
     """
 }
 
-test "so are a thousand more, which between them use every kit" {
+test "the first thousand wild campsites are what they've always been, and use every kit" {
   set_time_limit(120s)
   stops = List.filled_by(1000, number => Stop.wild(number))
   expect fingerprint(stops) == "973f64318cda7f4c"
@@ -73,7 +74,7 @@ test "a leg is the one that its address has always given" {
 }
 
 // This also shows that the search for every leg comes to an end.
-test "so is every leg of every hike" {
+test "every leg of every hike is what it has always been" {
   set_time_limit(120s)
   pins = [
     "71a062e125b12637", "c0fb8adc06f1f539", "50322ccfe872f65a", "5ce59e1123f8721b",
@@ -96,7 +97,7 @@ test "each campsite on the trail is the one that its number has always given" {
 }
 
 // The tests above run as native code, and the page runs as JavaScript, whose numbers differ.
-test "the page makes the same wild campsites and legs" with test_tabs {
+test "the page makes the same wild campsites and legs as native code does" with test_tabs {
   set_time_limit(120s)
   place = each(
     Stop.wild(0),

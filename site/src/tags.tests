@@ -43,7 +43,8 @@ test "a knot that starts under a peg can be seen, and the peg is lifted as usual
   expect not labels[1..].any(other => other.overlaps(labels[0]))
 }
 
-test "so can one that a peg is held over or put on, until it's uncovered" with test_tabs {
+test "a knot that a peg is held over or put on shows as a tag, until it's uncovered"
+    with test_tabs {
   set_time_limit(120s)
   tab = open_tab("/?site=2")
   tab.set_reduced_motion(true)

@@ -1,3 +1,4 @@
+import ./campsite { pitch_of }
 import ./field { columns, rows }
 import ./kits { Kit, kits, leg_kits }
 import ./marks { Mark }
@@ -9,7 +10,7 @@ const all_kits: List<Kit> = kits + leg_kits.flat_map(choices => choices)
 fn each_web() -> (Web, Int) {
   if each(true, false) { return (all_kits[each(0..all_kits.size)].web(), 2) }
   site = campsites[each(0..campsites.size)]
-  web = (site.pitch() else panic("it keeps the rules")).web
+  web = pitch_of(site).web
   (web, max(2, max(site.wind.x.abs(), site.wind.y.abs())))
 }
 
@@ -25,7 +26,7 @@ test "no move is too large for the arithmetic" {
   expect far.checked_mul(2 * far) is not none
 }
 
-test "no layout or wind puts a knot so far away" {
+test "no layout or wind puts a knot far enough away to overflow the arithmetic" {
   (web, gale) = each_web()
 
   // A knot's place is linear in the pegs', so it's furthest out when each is at an edge.

@@ -1,9 +1,10 @@
+import ./campsite { puzzle_of }
 import ./field { Move, all_holes }
 import ./trail { campsites }
 
 test "a refusal names the rope that's furthest past its limit, by its two ends" {
   // Points 0 to 3 are pegs, 4 is the sun knot, and 6 the moon knot.
-  puzzle = campsites[2].puzzle() else panic("it keeps the rules")
+  puzzle = puzzle_of(campsites[2])
   shape = Shape { xs: [0, 0, 0, 0, 30, 51, 42, 0, 84], ys: List.filled(9, 0), tenth: 1 }
   (sun_guy, moon_guy, plain_line) = (
     Rope { from: 0, to: 4, limit: 29 },
@@ -17,7 +18,7 @@ test "a refusal names the rope that's furthest past its limit, by its two ends" 
 }
 
 test "in every refusal, there's a word between one figure and the next" {
-  puzzle = campsites[each(0..campsites.size)].puzzle() else panic("it keeps the rules")
+  puzzle = puzzle_of(campsites[each(0..campsites.size)])
   for peg in 0..puzzle.start.pegs.size {
     for to in all_holes {
       refusal = puzzle.start.refusal(Move { peg, to }) else continue
