@@ -26,6 +26,17 @@ test "the cloth hangs from its knots, and the picnic is where the canopy should 
     == "translate(360.0 300.0) rotate(-9) scale(0.85)"
 }
 
+test "the cloth's color goes by the campsite's number, or by its hike's" {
+  set_time_limit(120s)
+
+  // The browser gives back #f2674a and #3f8fe0 in this form.
+  (query, color) = each(
+    (each("site=1", "site=7", "wild=7", "hike=7&leg={each(1..=4)}"), "rgb(242, 103, 74)"),
+    (each("site=2", "wild=8", "hike=8&leg=1"), "rgb(63, 143, 224)"),
+  )
+  expect open_tab("/?{query}").attribute(css(".cloth"), "style") == "color: {color};"
+}
+
 test "the wisps blow the way that the wind shifts the knots" {
   tab = open_tab("/?site=4")
   expect tab.texts(css("#wind dd")) == ["fresh, from the southwest"]

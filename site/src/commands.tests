@@ -1,5 +1,5 @@
 import test_tabs { BrowserTab, css, open_tab, role }
-import ./player { carry, drag, is_peg_in, press_keys, text }
+import ./player { carry, click_hole, drag, is_peg_in, press_keys, text }
 
 with test_tabs
 
@@ -34,6 +34,17 @@ test "the game hears no keys while the help is open" {
   expect tab.is_visible(role(:dialog))
   press_keys(tab, "r escape")
   expect not tab.is_visible(role(:dialog)) and text(tab, "#moves") == "1"
+}
+
+test "Mute leaves a peg in the hand, and the help puts it back" {
+  tab = open_tab("/?site=3")
+  click_hole(tab, "10,9")
+  tab.press("m")
+  expect text(tab, ".peg[aria-pressed=true]") == "C"
+  press_keys(tab, "? escape")
+  expect text(tab, ".peg[aria-pressed=true]") == "" and is_peg_in(tab, "C", "10,9")
+  expect text(tab, "#moves") == "0"
+  expect text(tab, "#status") == "Drag a peg to another hole, or tap the peg and then the hole."
 }
 
 test "Mute stays on, and a hint keeps its hole secret, though the key is held a little long" {

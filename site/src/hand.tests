@@ -1,4 +1,4 @@
-// These are played at the first campsite, whose pegs start at 2,2, 6,2, 10,8 and 2,8.
+// Most of these are played at the first campsite, which starts with A2,2 B6,2 C10,8 D2,8.
 import test_tabs { BrowserTab, css, open_tab }
 import ./player { carry, click_hole, drag, is_peg_in, point_at, press_keys, resting_place, text }
 
@@ -89,6 +89,20 @@ test "the keyboard can solve a puzzle, and then the pegs stay put" {
   press_keys(tab, "left enter")
   drag(tab, "10,2", "9,2")
   expect is_peg_in(tab, "B", "10,2")
+}
+
+test "Space lifts and places a peg, and the arrow keys stop at the field's edge" {
+  tab = open_tab("/?site=2")
+  tab.focus(css("#peg-0"))
+  press_keys(tab, "space up up right right")
+  expect text(tab, "#status") == "Peg A is over column 6, row 1. Put it in any lit hole."
+  tab.press("space")
+  expect text(tab, "#moves") == "1"
+  expect text(tab, ".pole-gauge dd") == "0.7 paces off | 2.5 paces off"
+  tab.focus(css("#peg-1"))
+  press_keys(tab, "right right right right down down down down down space")
+  expect is_peg_in(tab, "B", "11,9") and tab.count(css(".award .earned")) == 3
+  expect text(tab, "#status") == "Supper is served! That took 2 moves, right on par."
 }
 
 test "Tab puts a held peg back at no cost, and the focus moves on" {

@@ -1,5 +1,5 @@
 import test_tabs { BoundingBox, BrowserTab, css, open_blank_tab, open_tab, wait }
-import ./hiker { expect_warning }
+import ./hiker { accept_hint, expect_warning, helped_legs }
 import ./player { click_hole, is_peg_in, listed, play, press_keys, tab_to, text }
 
 with test_tabs
@@ -123,6 +123,29 @@ test "a strike can win a leg, and isn't help" {
   expect text(tab, "#status") == "Supper is served! That took 2 moves, right on par."
   expect text(tab, "#par") == "Best 2 · Par 2" and text(tab, "#hike-total") == "3 of 12 stars"
   expect tab.is_visible("Leg 1, 3 of 3 stars") and tab.count(css(".helped")) == 0
+}
+
+test "a strike that wins a helped leg in par earns two stars, and the leg stays marked" {
+  set_time_limit(120s)
+  tab = open_tab("/?hike=7&leg=1")
+  accept_hint(tab)
+  play(tab, "B9,7 A6,1 C1,8")
+  strike(tab, 1)
+  expect text(tab, "#status") == "Supper is served! That took 2 moves with a hint, right on par."
+  expect tab.count(css(".award .earned")) == 2 and helped_legs(tab) == [1]
+  expect text(tab, "#par") == "Best 2 · Par 2" and text(tab, "#hike-total") == "2 of 12 stars"
+}
+
+test "a strike can earn a third star in the wild, where nothing is saved" {
+  set_time_limit(120s)
+  tab = open_tab("/?wild=8")
+  play(tab, "C11,9 A3,1")
+  expect tab.count(css(".award .earned")) == 2
+  strike(tab, 1)
+  expect text(tab, "#status") == "Supper is served! That took 1 move, right on par."
+  expect tab.count(css(".award .earned")) == 3
+  expect text(tab, "#par") == "Par 1" and text(tab, "#total") == "0 of 36 stars"
+  expect tab.stored(:local, "logbook") is none and tab.stored(:local, "hikes") is none
 }
 
 test "a win that the list only passes through isn't one" {

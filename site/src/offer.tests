@@ -169,6 +169,19 @@ test "a refused strike withdraws the offer, so the next request warns again" {
   expect text(tab, "#moves") == "4" and tab.count(css(".award .earned")) == 3
 }
 
+test "the offer stands through Mute and the help, which leave its warning showing" {
+  set_time_limit(120s)
+  tab = open_tab("/?hike=7&leg=1")
+  press_keys(tab, "h m")
+  tab.click("How to play")
+  wait(1s)
+  tab.click("Back to the picnic")
+  expect_warning(tab)
+  tab.click("Hint")
+  expect_peg_named(tab)
+  expect text(tab, "#status").contains("peg A") and helped_legs(tab) == [1]
+}
+
 test "a hint that was free never marks a leg, though the leg's stars have since been lost" {
   tab = open_tab("/?hike=7&leg=1")
   store_entries(tab, [`"7-1":{"best":2,"is_helped":false}`])

@@ -1,6 +1,6 @@
 import test_tabs { BrowserTab, css, open_blank_tab, open_tab, wait }
 import ./leg { Leg }
-import ./player { click_hole, drag, is_peg_in, play, play_plan, resting_place, text }
+import ./player { click_hole, drag, is_peg_in, listed, play, play_plan, resting_place, text }
 import ./wild { wild_campsite }
 
 with test_tabs
@@ -16,6 +16,30 @@ test "going to another campsite leaves nothing of the last one behind" {
     and resting_place(tab, "#peg-0") == "(240.0 60.0)"
   tab.back()
   expect text(tab, ".eyebrow") == "Campsite 12 of 12" and is_peg_in(tab, "A", "2,2")
+}
+
+test "the link to the current campsite keeps its round and hint, but a trip to another doesn't" {
+  set_time_limit(120s)
+  tab = open_tab("/?site=3")
+  play(tab, "C9,7")
+  tab.click("Hint")
+  tab.click(css("nav a[href='?site=3']"))
+  expect listed(tab) == "C9,7"
+  expect text(tab, "#status") == "The camper would move peg A next. Ask again to see where."
+  for number in [4, 3] { tab.click(css("nav a[href='?site={number}']")) }
+  expect listed(tab) == "" and tab.is_disabled("Undo")
+  expect text(tab, ".pole-gauge dd") == "2.2 paces off | 1.8 paces off"
+}
+
+test "an address opens its wild number, or else its site, or else its hike, whichever is good" {
+  (query, name, label) = each(
+    ("site=3&wild=8", "Foxglove Bank", "Wild campsite 8"),
+    ("site=3&wild=-1", "Short Rope", "Campsite 3 of 12"),
+    ("site=13&wild=x&hike=7&leg=2", "Heron Dell", "Hike 7, leg 2 of 4"),
+  )
+  tab = open_tab("/?{query}")
+  expect text(tab, "h2") == name and text(tab, ".eyebrow") == label
+  if name == "Heron Dell" { expect text(tab, "#wind dd") == "light, from the south" }
 }
 
 test "an address that names no campsite opens the trail" {
