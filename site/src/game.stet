@@ -9,12 +9,9 @@ import ./leg { Leg }
 import ./logbook
 import ./par { par_of }
 import ./puzzle { Puzzle }
-import ./round { Round, Snag }
+import ./remarks { Happening, Remarks }
+import ./round { Round }
 import ./stop { Request, Stop, draw }
-
-// How much of the next move has been given away. A hint that would cost a star is `offered` first,
-// with a warning.
-pub type HintLevel = nothing | offered(last_asked: MonotonicTime) | peg | hole
 
 // Requests that are closer together than this may be a double click, so they don't accept an offer.
 const pause_to_accept = 500ms
@@ -38,14 +35,15 @@ pub live best = if @stop is :hike(leg) { hike_log.best_at(leg) } else { logbook.
 pub var round = Round(@puzzle.start)
 pub var history = undo.History<Round>.new()
 
-// The latest move, if it was refused.
-pub var refused: Move? = none
+var remarks = Remarks()
 
-// Why the latest strike couldn't be done, while the status line says so.
-pub var snag: Snag? = none
+// These are read apart, so that carrying a peg doesn't start the search for a hint again.
+pub live refused = @remarks.refused
+pub live snag = @remarks.snag
+pub live is_hint_offered = @remarks.offered_at is not none
+pub live hint_level = @remarks.hint_level
 
-pub var hint_level = HintLevel.nothing
-pub live hint = if @hint_level is :peg | :hole { suggest(@puzzle, @round) } else { none }
+pub live hint = if @hint_level != :nothing { suggest(@puzzle, @round) } else { none }
 live hint_costs_a_star = @stop is :hike(leg) and hike_log.hint_costs_a_star(leg)
 pub live is_helped = @stop is :hike(leg) and hike_log.is_helped(leg)
 
@@ -58,8 +56,13 @@ tested claim @puzzle.start.after(@round.played) == @round.pitch
 tested claim if @refused is some(move) { @round.pitch.refusal(move) is not none }
 tested claim if @snag is some(shown) { shown.blocked < @round.moves() }
 
-// No hint shows before it's been paid for.
-tested claim if @hint is not none { not @hint_costs_a_star }
+// No hint shows before it's been paid for. The one exception is a hint that was already showing
+// when another tab took away the leg's stars or its mark, since that hint stays.
+var outside_changes_at_hint = 0
+
+tested claim if @hint is not none and @hint_costs_a_star {
+  hike_log.outside_changes > @outside_changes_at_hint
+}
 
 fn puzzle_at(site: Campsite) -> Puzzle { site.puzzle() else panic("a campsite breaks the rules") }
 
@@ -80,29 +83,30 @@ pub fn open_requested() {
   @puzzle = puzzle_at(@campsite)
   @round = Round(@puzzle.start)
   @history.clear()
-  clear_remarks()
+  remark_on(:round_changed)
 }
 
 pub fn play(move: Move) {
   before = copy @round
-  forget_refusal()
-  if @round.play(move) is not none { @refused = move }
+  if @round.play(move) is not none { remark_on(:move_refused(move)) }
   if @round != before { finish_step(before) }
 }
 
 // Returns false if the strike is refused.
 pub fn strike(at: Size) -> Bool {
   before = copy @round
-  withdraw_offer()
-  @snag = @round.strike(@puzzle.start, at)
-  if @snag is not none { return false }
+  if @round.strike(@puzzle.start, at) is some(snag) {
+    remark_on(:strike_refused(snag))
+    return false
+  }
+
   finish_step(before)
   true
 }
 
 // Makes a change to the round one step for Undo, and saves the result if it has won.
 fn finish_step(take before: Round) {
-  clear_remarks()
+  remark_on(:round_changed)
   @history.record(before)
   if not @puzzle.is_solved_by(@round.pitch) { return }
   match @stop {
@@ -113,55 +117,39 @@ fn finish_step(take before: Round) {
 }
 
 pub fn undo_move() {
-  clear_remarks()
+  remark_on(:round_changed)
   @history.undo(edit @round)
 }
 
 pub fn redo_move() {
-  clear_remarks()
+  remark_on(:round_changed)
   @history.redo(edit @round)
 }
 
 pub fn start_over() {
-  clear_remarks()
+  remark_on(:round_changed)
   @history.record(replace(edit @round, Round(@puzzle.start)))
 }
 
 pub fn ask_for_hint() {
-  forget_refusal()
   if @hint_costs_a_star and @stop is :hike(leg) {
     now = Clock.monotonic()
-    is_accepted = @hint_level is :offered(last_asked) and now - last_asked >= pause_to_accept
-    if not is_accepted {
-      @hint_level = :offered(now)
-      return
-    }
-
+    is_accepted = @remarks.offered_at is some(then) and now - then >= pause_to_accept
+    if not is_accepted { return remark_on(:hint_offered(now)) }
     accept_offer(leg, now)
   }
 
-  @hint_level = if @hint_level is :nothing | :offered(_) { :peg } else { :hole }
+  remark_on(:hint_given)
+  @outside_changes_at_hint = hike_log.outside_changes
 }
 
 pub fn accept_offer(leg: Leg, now: MonotonicTime) {
   // No handler, even one that's added later, can take a star that hasn't been warned of.
-  proved require @hint_level is :offered(last_asked) and now - last_asked >= 500ms
+  proved require @remarks.offered_at is some(then) and now - then >= 500ms
 
   hike_log.record_hint(leg)
 }
 
-// Whatever takes the warning's place in the status line calls this. A hint that's been given stays.
-pub fn withdraw_offer() {
-  if @hint_level is :offered(_) { @hint_level = :nothing }
-}
+pub fn note_peg_in_hand() { remark_on(:peg_lifted_or_carried) }
 
-pub fn forget_refusal() {
-  @refused = none
-  @snag = none
-}
-
-// A refusal, a hint or the offer of one is about one position, and goes when that changes.
-fn clear_remarks() {
-  forget_refusal()
-  @hint_level = :nothing
-}
+fn remark_on(happening: Happening) { @remarks = @remarks.after(happening) }

@@ -28,8 +28,7 @@ pub fn is_holding(peg: Int) -> Bool { @held is some(move) and move.peg == peg }
 
 pub fn pick_up(peg: Size) {
   if game.is_solved { return }
-  game.forget_refusal()
-  game.withdraw_offer()
+  game.note_peg_in_hand()
   @held = Move { peg, to: game.round.pitch.pegs[peg] }
   @carrier = none
   Window.focus("peg-{peg}")
@@ -66,7 +65,7 @@ pub fn nudge(east: Int, south: Int) {
 // With no hole to aim at, the peg hovers over its own.
 fn aim(hole: Hole?) {
   move = @held else return
-  game.forget_refusal()
+  game.note_peg_in_hand()
   @held = Move { ..move, to: hole else game.round.pitch.pegs[move.peg] }
 }
 

@@ -121,7 +121,15 @@ fn HikeLog.trailhead(self) -> Leg {
   Leg(1, 1)
 }
 
-live saved = storage.slot("hikes", HikeLog {}, from_text: read_hike_log)
+// How often another tab has changed what's saved. A claim in game.stet goes by this.
+pub var outside_changes = 0
+
+live saved = storage.slot(
+  "hikes",
+  HikeLog {},
+  from_text: read_hike_log,
+  on.outside_change: @outside_changes += 1,
+)
 
 pub live finished_count = @saved.value.finished_count()
 

@@ -2,7 +2,8 @@
 import test_tabs { BrowserTab, css, open_blank_tab, open_tab, wait }
 import ./campsite { Campsite }
 import ./hiker {
-  expect_peg_named, expect_warning, helped_legs, leg_stars, open_leg, store_entries, warning,
+  accept_hint, expect_peg_named, expect_warning, helped_legs, leg_stars, open_leg, store_entries,
+  warning,
 }
 import ./player { listed, play, play_plan, press_keys, text }
 import ./sound { QuietSpeaker, Speaker }
@@ -182,10 +183,42 @@ test "the offer stands through Mute and the help, which leave its warning showin
   expect text(tab, "#status").contains("peg A") and helped_legs(tab) == [1]
 }
 
+test "a free hint stays when another tab clears the hikes, and the next request only warns" {
+  set_time_limit(120s)
+  (tab, _) = open_leg(7, 1)
+  play(tab, "A6,1 C1,8")
+  expect tab.count(css(".award .earned")) == 3
+  tab.click("Restart")
+  tab.click("Hint")
+  expect_peg_named(tab)
+
+  tab.store(:local, "hikes", none)
+  expect_peg_named(tab)
+  expect text(tab, "#status").contains("peg A")
+  expect text(tab, "#par") == "Par 2" and text(tab, "#hike-total") == "0 of 12 stars"
+  tab.click("Hint")
+  expect_warning(tab)
+  expect helped_legs(tab) == []
+  play(tab, "A6,1 C1,8")
+  expect tab.count(css(".award .earned")) == 3
+}
+
+test "a hint that was paid for stays when another tab clears its mark" {
+  set_time_limit(120s)
+  (tab, _) = open_leg(7, 1)
+  accept_hint(tab)
+  tab.store(:local, "hikes", none)
+  expect_peg_named(tab)
+  expect helped_legs(tab) == []
+  tab.press("h")
+  expect_warning(tab)
+}
+
 test "a hint that was free never marks a leg, though the leg's stars have since been lost" {
   tab = open_tab("/?hike=7&leg=1")
   store_entries(tab, [`"7-1":{"best":2,"is_helped":false}`])
   is_heard = each(false, true)
+  if is_heard { tab.press("h") }
   tab.store(:local, "hikes", none, is_heard: is_heard)
   ask_after_a_second(tab)
   expect helped_legs(tab) == [] and tab.stored(:local, "hikes") is none

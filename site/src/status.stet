@@ -9,7 +9,7 @@ import ./words { explain, explain_snag, hole_name, letter, verdict }
 const warning = "A hint here costs the third star. Ask again to take it."
 
 // The offer of a hint stands just while its warning is in the status line.
-tested claim (game.hint_level is :offered(_)) == (@message == warning)
+tested claim game.is_hint_offered == (@message == warning)
 
 live message = {
   if game.snag is some(snag) {
@@ -21,7 +21,7 @@ live message = {
     holding_message(move)
   } else if game.is_solved {
     verdict(game.round.moves(), game.par, game.is_helped)
-  } else if game.hint_level is :offered(_) {
+  } else if game.is_hint_offered {
     warning
   } else if game.hint is some(move) {
     hint_message(move)
