@@ -1,10 +1,11 @@
 // The player's results on hikes, which the browser keeps apart from the trail's.
 import json { Json }
 import storage
+import ./best { checked, improved }
 import ./leg { HikeNumber, Leg, hike_count, legs_of, par_of_leg }
 import ./puzzle { Puzzle, covers_poles, stars_for_win }
 import ./round { Round }
-import ./salvage { members }
+import ./salvage { members, read_log }
 
 // A leg's most stars follow from these, so they aren't saved. `is_helped` has no default, since an
 // entry that had lost it would gain a star.
@@ -14,14 +15,10 @@ data Entry is Json { best: Int?, is_helped: Bool }
 data HikeLog is Json { legs: Map<Leg, Entry> = Map() }
 
 fn read_hike_log(text: Str) -> HikeLog? {
-  if json.try_decode<HikeLog>(text) is some(whole) { return whole }
-  var log = HikeLog {}
-  for name, value in members(try members(text).get("legs")) {
-    leg = Leg.read(name) else continue
+  read_log(text, "legs", HikeLog {}, (log, name, value) => {
+    leg = Leg.read(name) else return
     log.legs[leg] = json.try_decode<Entry>(value) else damaged_entry(value)
-  }
-
-  log
+  })
 }
 
 // It has no result, but keeps its mark if that can still be read.
@@ -29,14 +26,12 @@ fn damaged_entry(text: Str) -> Entry {
   Entry { best: none, is_helped: members(text).get("is_helped") == "true" }
 }
 
-// Nobody can beat par, so a best that does is damage, and counts as no result.
 fn HikeLog.best_at(self, leg: Leg) -> Int? {
   claim every moves: Int {
     (result == moves) == (@legs.get(leg)?.best == moves and moves >= leg.number + 1)
   }
 
-  moves = try @legs.get(leg)?.best
-  if moves < par_of_leg(leg.number) { none } else { moves }
+  checked(@legs.get(leg)?.best, par_of_leg(leg.number))
 }
 
 fn HikeLog.is_helped(self, leg: Leg) -> Bool { @legs.get(leg)?.is_helped else false }
@@ -72,7 +67,7 @@ fn HikeLog.note(edit self, leg: Leg, moves: Int) {
         == max(old @stars_at(leg), stars_for_win(moves, par_of_leg(leg.number), @is_helped(leg)))
   }
 
-  @legs[leg] = Entry { best: min(moves, @best_at(leg) else moves), is_helped: @is_helped(leg) }
+  @legs[leg] = Entry { best: improved(@best_at(leg), moves), is_helped: @is_helped(leg) }
 }
 
 fn HikeLog.hint_costs_a_star(self, leg: Leg) -> Bool { not @is_helped(leg) and @stars_at(leg) < 3 }

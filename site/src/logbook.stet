@@ -1,10 +1,11 @@
-// The player's best results, which the browser keeps.
+// The player's results on the trail, which the browser keeps. hike_log.stet has those on hikes.
 import json { Json }
 import storage
+import ./best { checked, improved }
 import ./campsite { Campsite }
 import ./puzzle { Puzzle, covers_poles, stars_for }
 import ./round { Round }
-import ./salvage { members }
+import ./salvage { read_log }
 import ./stop { Stop }
 import ./trail { campsites }
 
@@ -14,26 +15,20 @@ Logbook is Json
 
 // Leaves out any best that isn't a whole number.
 fn read_logbook(text: Str) -> Logbook? {
-  if json.try_decode<Logbook>(text) is some(whole) { return whole }
-  var logbook = Logbook {}
-  for name, value in members(try members(text).get("best")) {
-    logbook.best[name] = json.try_decode<Int>(value) else continue
-  }
-
-  logbook
+  read_log(text, "best", Logbook {}, (logbook, name, value) => {
+    logbook.best[name] = json.try_decode<Int>(value) else return
+  })
 }
 
 // On the trail, each plan is as short as any win can be.
 fn par_at(site: Campsite) -> Int { site.plan.size }
 
-// Nobody can beat par, so a best that does is damage, and counts as no result.
 fn Logbook.best_at(self, site: Campsite) -> Int? {
   claim every moves: Int {
     (result == moves) == (@best.get(site.name) == moves and moves >= site.plan.size)
   }
 
-  moves = try @best.get(site.name)
-  if moves < par_at(site) { none } else { moves }
+  checked(@best.get(site.name), par_at(site))
 }
 
 fn Logbook.note(edit self, site: Campsite, moves: Int) {
@@ -48,7 +43,7 @@ fn Logbook.note(edit self, site: Campsite, moves: Int) {
       and (now <= before or (name == site.name and before < site.plan.size))
   }
 
-  @best[site.name] = min(moves, @best_at(site) else moves)
+  @best[site.name] = improved(@best_at(site), moves)
 }
 
 live saved = storage.slot("logbook", Logbook {}, from_text: read_logbook)

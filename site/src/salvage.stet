@@ -1,5 +1,19 @@
 // Reads what the browser has kept one entry at a time, so that a damaged one costs no other.
-import json
+import json { Json }
+
+// Reads a log whose entries are in the object `field`. If that fails, it starts from `empty`, and
+// `keep` adds what it can of each entry, given its name and its JSON.
+pub fn read_log<Log: Json + Owned>(
+  text: Str,
+  field: Str,
+  take empty: Log,
+  keep: fn(edit Log, Str, Str),
+) -> Log? {
+  if json.try_decode<Log>(text) is some(whole) { return whole }
+  var log = empty
+  for name, value in members(try members(text).get(field)) { keep(edit log, name, value) }
+  log
+}
 
 // The members of a JSON object, each still as JSON. There are none if the text is anything else.
 pub fn members(text: Str) -> Map<Text, Text> {
