@@ -114,9 +114,10 @@ fn drag_at_random(
 test "the page agrees with the model through moves, refusals, strikes, undo and restart"
     with test_tabs {
   set_time_limit(120s)
-  place = each(Stop.trail(4), :trail(9), :trail(12), :wild(7), :hike(Leg(7, 4)))
+  (place, seed) =
+    each((Stop.trail(4), 4), (:trail(9), 9), (:trail(12), 12), (:wild(7), 7), (:hike(Leg(7, 4)), 7))
   site = place.campsite()
-  var rng = random.new(place.number())
+  var rng = random.new(seed)
   tab = open_tab("/{place.address()}")
   tab.set_reduced_motion(true)
   for i, pole in model.poles(site) {

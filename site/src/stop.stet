@@ -21,15 +21,6 @@ spec fn exists(stop: Stop) -> Bool {
   }
 }
 
-// Reads the values of `?site=` and `?wild=`.
-pub fn Stop.parse(site: Str?, wild: Str?) -> Stop? {
-  claim if result is some(stop) { exists(stop) }
-
-  if wild?.to_int() is some(number) and number >= 0 { return :wild(number) }
-  number = try site?.to_int()
-  if 1 <= number <= campsites.size { :trail(number) } else { none }
-}
-
 // An address asks for one campsite, or for wherever the player has got to on a hike.
 pub type Request = exactly(Stop) | resume(hike: HikeNumber)
 
@@ -37,23 +28,24 @@ pub type Request = exactly(Stop) | resume(hike: HikeNumber)
 pub fn Request.parse(site: Str?, wild: Str?, hike: Str?, leg: Str?) -> Request? {
   claim if result is some(:exactly(stop)) { exists(stop) }
 
-  // No hike ever changes what a good `site` or `wild` opens.
-  claim if Stop.parse(site, wild) is some(stop) { result == some(:exactly(stop)) }
+  // A good `wild` comes first, and then a good `site`. No hike ever changes what those open.
+  claim if wild?.to_int() is some(number) and exists(:wild(number)) {
+    result == some(:exactly(:wild(number)))
+  } else if site?.to_int() is some(number) and exists(:trail(number)) {
+    result == some(:exactly(:trail(number)))
+  }
 
-  if Stop.parse(site, wild) is some(stop) { return :exactly(stop) }
+  if wild?.to_int() is some(number) and number >= 0 { return :exactly(:wild(number)) }
+  if site?.to_int() is some(number) and 1 <= number <= campsites.size {
+    return :exactly(:trail(number))
+  }
+
   hike_number = try HikeNumber.of(try hike?.to_int())
   if leg?.to_int() is some(number) and LegNumber.of(number) is some(leg_number) {
     return :exactly(:hike(Leg(hike_number, leg_number)))
   }
 
   :resume(hike_number)
-}
-
-pub fn Stop.number(self) -> Int {
-  match self {
-    :trail(number) | :wild(number) => number
-    :hike(leg) => leg.hike
-  }
 }
 
 pub fn Stop.address(self) -> Href {
@@ -98,19 +90,25 @@ pub fn Stop.next(self, drawn: Draw) -> Stop {
 }
 
 pub proof fn numbers_read_back(number: Int) {
-  claim if exists(:trail(number)) { Stop.parse("{number}", none) == some(:trail(number)) }
-  claim if exists(:wild(number)) { Stop.parse(none, "{number}") == some(:wild(number)) }
+  claim if exists(:trail(number)) {
+    Request.parse("{number}", none, none, none) == some(:exactly(:trail(number)))
+  }
+
+  claim if exists(:wild(number)) {
+    Request.parse(none, "{number}", none, none) == some(:exactly(:wild(number)))
+  }
 }
 
 pub proof fn legs_read_back(leg: Leg) {
   claim Request.parse(none, none, "{leg.hike}", "{leg.number}") == some(:exactly(:hike(leg)))
 }
 
-expect Stop.parse("12", none)?.next(5) == some(:hike(Leg(1, 1)))
+expect Request.parse("12", none, none, none) is some(:exactly(last))
+  and last.next(5) == :hike(Leg(1, 1))
 
-expect [7, 2027_01_09, Int.max_value()].map(number => Stop.wild(number).next(5).number())
-  == [8, 5, 1]
+expect [7, 2027_01_09, Int.max_value()].map(number => Stop.wild(number).next(5))
+  == [Stop.wild(8), :wild(5), :wild(1)]
 
-expect Stop.parse(each("0", "13", "x", ""), "-1") is none
+expect Request.parse(each("0", "13", "x", ""), "-1", none, none) is none
 expect Request.parse(none, none, each("0", "10000", "-7", "7.0", "x", ""), "2") is none
 expect Request.parse("13", "x", "9999", each("0", "5", "x", "")) == some(:resume(9999))

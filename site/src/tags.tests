@@ -92,12 +92,18 @@ fn expect_all_to_show(tab: BrowserTab, site: Campsite, pegs: [Hole], held: Int?)
 
 test "no peg hides a marked knot, however the pegs are bunched up, held or refused" with test_tabs {
   set_time_limit(120s)
-  place = each(Stop.trail(2), :trail(8), :trail(10), :trail(12), :hike(Leg(832, 4)))
+  (place, seed, is_phone) = each(
+    (Stop.trail(2), 2, false),
+    (Stop.trail(8), 8, false),
+    (Stop.trail(10), 10, true),
+    (Stop.trail(12), 12, true),
+    (Stop.hike(Leg(832, 4)), 832, true),
+  )
   site = place.campsite()
-  var rng = random.new(place.number()), pegs = copy site.pegs, most = 0
+  var rng = random.new(seed), pegs = copy site.pegs, most = 0
   tab = open_tab("/{place.address()}")
   tab.set_reduced_motion(true)
-  if place.number() > 8 { tab.resize(390, 844) }
+  if is_phone { tab.resize(390, 844) }
   for turn in 0..10 {
     // Of some moves at random, this one covers the most knots, or else comes nearest the middle.
     peg = turn % pegs.size
