@@ -5,7 +5,7 @@ import router
 import time
 import ./game
 import ./hike_log
-import ./leg { HikeNumber, Leg, leg_count, legs_of }
+import ./leg { HikeNumber, leg_count, legs_of }
 import ./logbook
 import ./stars { Stars }
 import ./stop { Stop, draw }
@@ -18,7 +18,14 @@ pub view TrailMap() {
       "The trail" <span id="total">"{logbook.total_stars} of {3 * campsites.size} stars"</span>
     </h3>
     <ul>
-      for number in 1..=campsites.size { <li><Signpost number={number}/></li> }
+      for i, site in campsites key i {
+        <Signpost
+          place={:trail(i + 1)}
+          title="{i + 1}"
+          name={site.name}
+          stars={logbook.stars_at(site)}
+        />
+      }
     </ul>
     <div class="pair">
       <button on.click={router.push(Stop.hike(hike_log.trailhead()).address())}>
@@ -37,46 +44,43 @@ pub view TrailMap() {
   </nav>
 }
 
-view Signpost(number: Int) {
-  place = Stop.trail(number)
-  site = place.campsite()
-
-  <a
-    href={place.address()}
-    aria-label="{number}. {site.name}, {logbook.stars_at(site)} of 3 stars"
-    aria-current={if game.stop == place { "page" }}
-    data-tip={site.name}
-  >
-    "{number}"
-    <small><Stars count={logbook.stars_at(site)}/></small>
-  </a>
-}
-
 view HikeMap(hike: HikeNumber) {
   legs = legs_of(hike)
   stars = legs.sum(leg => hike_log.stars_at(leg))
 
   <h3>"Hike {hike}" <span id="hike-total">"{stars} of {3 * leg_count} stars"</span></h3>
   <ul class="legs">
-    for leg in legs key leg.number { <li><Waymark leg={leg}/></li> }
+    for leg in legs key leg.number {
+      <Signpost
+        place={:hike(leg)}
+        title="Leg {leg.number}"
+        stars={hike_log.stars_at(leg)}
+        is_helped={hike_log.is_helped(leg)}
+      />
+    }
   </ul>
 }
 
-view Waymark(leg: Leg) {
-  place = Stop.hike(leg)
-  mark = if hike_log.is_helped(leg) { ", helped" } else { "" }
+// A link to a campsite, with the result there. A leg has no `name` here, since finding that would
+// mean making the leg.
+view Signpost(place: Stop, title: Str, stars: Int, name: Str? = none, is_helped: Bool = false) {
+  full_title = if name is some(words) { "{title}. {words}" } else { "{title}" }
+  mark = if is_helped { ", helped" } else { "" }
 
-  <a
-    href={place.address()}
-    aria-label="Leg {leg.number}, {hike_log.stars_at(leg)} of 3 stars{mark}"
-    aria-current={if game.stop == place { "page" }}
-  >
-    "Leg {leg.number}"
-    <small>
-      <Stars count={hike_log.stars_at(leg)}/>
-      if hike_log.is_helped(leg) { <span class="helped">"helped"</span> }
-    </small>
-  </a>
+  <li>
+    <a
+      href={place.address()}
+      aria-label="{full_title}, {stars} of 3 stars{mark}"
+      aria-current={if game.stop == place { "page" }}
+      data-tip={name}
+    >
+      {title}
+      <small>
+        <Stars count={stars}/>
+        if is_helped { <span class="helped">"helped"</span> }
+      </small>
+    </a>
+  </li>
 }
 
 // Everyone gets the same wild campsite on the same date.

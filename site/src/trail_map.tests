@@ -31,6 +31,13 @@ test "the link to the current campsite keeps its round and hint, but a trip to a
   expect text(tab, ".pole-gauge dd") == "2.2 paces off | 1.8 paces off"
 }
 
+test "a link on the trail gives its campsite's name and stars, and a leg's gives no name" {
+  tab = open_tab("/?hike=7&leg=1")
+  tab.store(:local, "logbook", `{"best":{"Short Rope":3}}`)
+  expect tab.attribute("3. Short Rope, 2 of 3 stars", "data-tip") == "Short Rope"
+  expect tab.attribute("Leg 2, 0 of 3 stars", "data-tip") is none
+}
+
 test "an address opens its wild number, or else its site, or else its hike, whichever is good" {
   (query, name, label) = each(
     ("site=3&wild=8", "Foxglove Bank", "Wild campsite 8"),
