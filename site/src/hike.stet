@@ -3,12 +3,12 @@
 import random { Rng }
 import ./campsite { Campsite }
 import ./field { Move, all_holes }
+import ./generator { is_a_stride, is_inviting, is_spread_out, pitch_neatly, write_down }
 import ./kits { Kit, leg_kits }
 import ./leg { Leg, LegNumber, par_of_leg }
 import ./pitch { Pitch }
 import ./promise { is_as_promised, keeps_promise }
 import ./web { Web }
-import ./wild { is_a_stride, is_inviting, is_spread_out, pitch_neatly, write_down }
 
 table tip_for(leg: LegNumber) -> Str {
   1    => "This leg can be won in 2 moves, and no fewer."
