@@ -2,8 +2,9 @@
 import ./canopy { Canopy, FairyLights }
 import ./field { Hole }
 import ./game
-import ./guides { Bearings, HintRings, OpenHoles, RefusedHole, Shares }
+import ./guides { Bearings, HintRings, OpenHoles, RefusedHole }
 import ./hand
+import ./labels { Labels }
 import ./meadow { Meadow }
 import ./pegs { Pegs }
 import ./picnic { Picnic }
@@ -74,7 +75,7 @@ view Layers(points: [Point]) {
   if game.hint is some(move) { <HintRings move={move}/> }
   <Pegs points={points}/>
   if game.refused is some(move) { <RefusedHole hole={move.to}/> }
-  if hand.held is some(move) { <Shares peg={move.peg} points={points} tags={@tags}/> }
+  if hand.held is some(move) { <Labels peg={move.peg} points={points} tags={@tags}/> }
   <Tags tags={@tags}/>
 }
 

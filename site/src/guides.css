@@ -1,9 +1,6 @@
 .home { fill: none; stroke: #e9b877; stroke-width: 2; stroke-dasharray: 4 4.4 }
 .open-hole { fill: #15271f; stroke: #d5f5b0; stroke-width: 2.2 }
 .bearing { stroke-width: 3; stroke-linecap: round; stroke-dasharray: 0.1 8; opacity: 0.85 }
-.share { pointer-events: none }
-.share rect { fill: #131c2bee }
-.share text { font: 600 15px var(--font-sans); text-anchor: middle }
 
 #refused-hole { fill: none; stroke: var(--alarm); stroke-width: 4; stroke-linecap: round; filter: drop-shadow(0 0 2px var(--night)); pointer-events: none }
 
@@ -15,7 +12,3 @@
 }
 
 @keyframes march { to { stroke-dashoffset: -14 } }
-
-@media (max-width: 520px), (orientation: landscape) and (max-height: 480px), (min-width: 600px) and (max-height: 599px) {
-  .share > * { scale: 1.3 }
-}

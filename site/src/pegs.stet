@@ -4,6 +4,18 @@ import ./hand
 import ./point { Point }
 import ./words { hole_name, letter }
 
+const wood_radius = 18.0
+const outline_width = 3.0
+const letter_size = 18.0
+const held_scale = 1.2
+
+// A peg's radius with its outline, when it's enlarged to be held.
+pub const peg_reach = (wood_radius + outline_width / 2.0) * held_scale
+
+// A held peg's letter reaches at most two thirds of its type size from the middle. This has 1 to
+// spare.
+pub const letter_reach = 2.0 / 3.0 * letter_size + 1.0
+
 pub view Pegs(points: [Point]) {
   for peg, hole in game.round.pitch.pegs key peg {
     <Peg peg={peg} hole={hole} at={points[peg]}/>
@@ -23,11 +35,11 @@ view Peg(peg: Size, hole: Hole, at: Point) {
     on.keydown={steer(peg, event)}
   >
     <circle class="halo" r="27"/>
-    <circle class="shadow" cx="3" cy="4" r="18"/>
-    <g class="head">
-      <circle class="wood" r="18"/>
+    <circle class="shadow" cx="3" cy="4" r={wood_radius}/>
+    <g class="head" style.--held-scale={held_scale}>
+      <circle class="wood" r={wood_radius} stroke-width={outline_width}/>
       <circle class="grain" r="13.5"/>
-      <text y="6">{letter(peg)}</text>
+      <text y="6" style.--letter-size="{letter_size}px">{letter(peg)}</text>
     </g>
   </g>
 }

@@ -1,12 +1,10 @@
 // A marked knot that's under a peg is drawn again, as a tag on that peg's rim.
 import ./marks { Mark }
+import ./pegs { peg_reach }
 import ./point { Point }
 import ./rigging { KnotFace, knot_radius }
 
 pub data Tag { key mark: Mark, peg: Point, at: Point }
-
-// A peg's radius with its outline, when pegs.css enlarges it to be held.
-const peg_reach = 23.4
 
 // A tag that's this far from a peg's middle overlaps its rim, and leaves its letter clear. Two that
 // are this far apart just touch.
