@@ -50,7 +50,8 @@ h2 { margin: 0; color: var(--cream); font: 700 2rem / 1.15 var(--font-heading) }
 }
 
 /* On a phone on its side, or in any window that's short and wide, the board fills the height, and the
-   words and buttons go beside it. */
+   words and buttons go beside it. A query can't be given a name, so all of this layout is here, even
+   for the parts that have sheets of their own. */
 @media (orientation: landscape) and (max-height: 480px), (min-width: 600px) and (max-height: 599px) {
   .page { --board: min((100dvh - 3rem) * 1.2, 60vw); max-width: calc(var(--board) + 26rem); padding-inline: 0.5rem }
   header { height: 2.5rem }
@@ -60,4 +61,18 @@ h2 { margin: 0; color: var(--cream); font: 700 2rem / 1.15 var(--font-heading) }
   main { grid-template: none / var(--board) minmax(0, 1fr); gap: 0.5rem 0.6rem }
   .ground { display: contents }
   .ground > :global(#board) { position: sticky; top: 0.5rem; grid-area: 1 / 1 / 5 }
+  main :global(.share > *) { scale: var(--small-board-scale) }
+
+  /* The status line has room for five lines, and a win's stars and link go on a row of their own. */
+  main :global(.banner) { flex-wrap: wrap; justify-content: center; gap: 0 0.75rem; min-height: 6.1rem; padding-inline: 0.5rem; font-size: 0.8rem }
+  main :global(#status) { flex-basis: 100%; order: -1 }
+  main :global(.award) { font-size: 1.1rem }
+
+  /* The buttons and the list of moves fit in the window under it. */
+  main :global(.controls) { gap: 0.3rem }
+  main :global(#moves) { font-size: 1.5rem }
+  main :global(.buttons button) { gap: 0; padding: 0.35rem 0 0.2rem; font-size: 0.8rem }
+  main :global(#move-list) { height: 5rem }
+
+  main :global(nav) { grid-column: 1 / -1 }
 }

@@ -10,9 +10,3 @@
   height: auto;
   padding: 0.6rem 0 0.45rem;
 }
-
-@media (orientation: landscape) and (max-height: 480px), (min-width: 600px) and (max-height: 599px) {
-  .controls { gap: 0.3rem }
-  #moves { font-size: 1.5rem }
-  .buttons button { gap: 0; padding: 0.35rem 0 0.2rem; font-size: 0.8rem }
-}

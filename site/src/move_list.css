@@ -22,8 +22,3 @@ li {
 .ordinal { color: var(--lantern); font-size: 0.7rem }
 .short { flex: 1; color: var(--cream) }
 li button { flex: 0 1 2rem; min-width: 1.5rem; height: 100%; min-height: 0; padding: 0; border: 0; border-radius: inherit; outline-offset: -2px }
-
-/* Beside the board, this fits in the window under the buttons. */
-@media (orientation: landscape) and (max-height: 480px), (min-width: 600px) and (max-height: 599px) {
-  #move-list { height: 5rem }
-}

@@ -21,10 +21,3 @@
   /* After a win, the reason for a refused strike may need a fourth. */
   .refused.solved #status { font-size: 0.75rem; line-height: 1.2 }
 }
-
-/* Beside the board there's room for five lines, and a win's stars and link go on a row of their own. */
-@media (orientation: landscape) and (max-height: 480px), (min-width: 600px) and (max-height: 599px) {
-  .banner { flex-wrap: wrap; justify-content: center; gap: 0 0.75rem; min-height: 6.1rem; padding-inline: 0.5rem; font-size: 0.8rem }
-  #status { flex-basis: 100%; order: -1 }
-  .award { font-size: 1.1rem }
-}

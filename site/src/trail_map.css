@@ -24,10 +24,6 @@ a[aria-current] { box-shadow: inset 0 0 0 2px var(--lantern) }
 #finished { color: var(--mist); font-size: 0.85rem; text-align: center }
 small { display: flex; font-size: 0.65rem }
 
-@media (orientation: landscape) and (max-height: 480px), (min-width: 600px) and (max-height: 599px) {
-  nav { grid-column: 1 / -1 }
-}
-
 /* The current link is let off high contrast's colors, so that its ring shows. It takes them by name. */
 @media (forced-colors: active) {
   a[aria-current] { forced-color-adjust: none; color: LinkText; box-shadow: inset 0 0 0 2px; outline-color: CanvasText }
