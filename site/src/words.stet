@@ -53,7 +53,14 @@ fn point_name(puzzle: Puzzle, point: Size) -> Text {
 
 fn rope_name(puzzle: Puzzle, rope: Rope) -> Text {
   (from, to) = (point_name(puzzle, rope.from), point_name(puzzle, rope.to))
-  if from == to { "A rope between two plain knots" } else { "The rope from {from} to {to}" }
+  if from == to { "a rope between two plain knots" } else { "the rope from {from} to {to}" }
+}
+
+fn capitalized(words: Str) -> Text { words[..1].upper_ascii() + words[1..] }
+
+// Of the ropes that a refusal lists, this is the one that's named.
+fn worst_of(ropes: [Rope], shape: Shape) -> Rope {
+  shape.tightest(ropes) else panic("a refusal names at least one rope")
 }
 
 // `shape` is the one that the move would have given.
@@ -61,7 +68,7 @@ pub fn explain(refusal: Refusal, puzzle: Puzzle, shape: Shape) -> Text {
   match refusal {
     :occupied(peg) => "Peg {letter(peg)} is already in that hole."
     :overstrained(ropes) => {
-      worst = shape.tightest(ropes) else panic("a refusal names at least one rope")
+      worst = worst_of(ropes, shape)
       length = decimal(shape.length(worst))
       others = if ropes.size > 1 {
         " That would overstrain {(ropes.size - 1).with_noun("other rope", "other ropes")} too."
@@ -69,7 +76,7 @@ pub fn explain(refusal: Refusal, puzzle: Puzzle, shape: Shape) -> Text {
         ""
       }
 
-      "{rope_name(puzzle, worst)} would stretch to {length} paces, and its limit is {decimal(worst.limit)}.{others}"
+      "{capitalized(rope_name(puzzle, worst))} would stretch to {length} paces, and its limit is {decimal(worst.limit)}.{others}"
     }
   }
 }
@@ -78,11 +85,7 @@ pub fn explain(refusal: Refusal, puzzle: Puzzle, shape: Shape) -> Text {
 pub fn explain_snag(snag: Snag, puzzle: Puzzle) -> Text {
   fault = match snag.refusal {
     :occupied(peg) => "land on peg {letter(peg)}"
-    :overstrained(ropes) => {
-      worst = snag.shape.tightest(ropes) else panic("a refusal names at least one rope")
-      rope = rope_name(puzzle, worst)
-      "overstrain {rope[..1].lower_ascii()}{rope[1..]}"
-    }
+    :overstrained(ropes) => "overstrain {rope_name(puzzle, worst_of(ropes, snag.shape))}"
   }
 
   "Move {snag.struck + 1} must stay, or move {snag.blocked + 1} would {fault}."

@@ -15,6 +15,10 @@ test "a refusal names the rope that's furthest past its limit, by its two ends" 
     == "The rope from peg C to the moon knot would stretch to 4.2 paces, and its limit is 2.9. That would overstrain 2 other ropes too."
   expect explain(:overstrained([plain_line]), puzzle, shape)
     == "A rope between two plain knots would stretch to 3.3 paces, and its limit is 2.9."
+
+  snag = Snag { struck: 0, blocked: 2, refusal: :overstrained([sun_guy, plain_line]), shape }
+  expect explain_snag(snag, puzzle)
+    == "Move 1 must stay, or move 3 would overstrain a rope between two plain knots."
 }
 
 test "in every refusal, there's a word between one figure and the next" {
