@@ -170,6 +170,8 @@ fn campers_route(puzzle: Puzzle, pitch: Pitch) -> List<Move>? {
       (from, route) = entry
       for at, move in choices {
         invariant (every layout in before { seen.has(layout) }) and none_solves(puzzle, pitch, seen)
+
+        // Each new layout waits its turn in `further`. Without this, the proof takes a long search.
         invariant every layout in seen {
           before.has(layout) or any waiting in further { waiting.0.pegs == layout }
         }

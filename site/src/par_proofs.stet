@@ -39,6 +39,7 @@ pub proof fn splits_at_first_move(start: Pitch, route: [Move], next: Pitch) {
   claim layout_after(start.pegs, route) == layout_after(next.pegs, route[1..])
   claim can_follow(start, route) == can_follow(next, route[1..])
 
+  // The two routes pass through the same layouts, so one can be followed just when the other can.
   prove every i in 0..route.size {
     layout_after(start.pegs, route[..i + 1]) == layout_after(next.pegs, route[1..][..i])
   }

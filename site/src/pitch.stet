@@ -172,6 +172,7 @@ pub proof fn move_order_never_matters(a: Pitch, b: Pitch) {
   require a.web == b.web and a.wind == b.wind and a.pegs == b.pegs
   claim a.shape == b.shape
 
+  // Both shapes are in balance, and these pegs and this wind have only one balance.
   settles_one_way(a.shape, a.web, a.wind, a.pegs)
 }
 
@@ -179,6 +180,7 @@ pub proof fn has_one_shape(pitch: Pitch) {
   claim every other: Pitch {
     if is_same_canopy(other, pitch) and other.pegs == pitch.pegs { other.shape == pitch.shape }
   } by {
+    // This is the lemma above, for every other pitch at once.
     move_order_never_matters(other, pitch)
   }
 }

@@ -42,6 +42,8 @@ pub fn Puzzle.set(take start: Pitch, take plan: List<Move>, take marked: List<Si
   }
 
   goal = try start.after(plan)
+
+  // `can_be_set` speaks of any pitch that the plan leads to, and they all have this one's shape.
   prove every end: Pitch {
     if leads_to(start, plan, end) { end.shape == goal.shape }
   } by {
@@ -49,7 +51,7 @@ pub fn Puzzle.set(take start: Pitch, take plan: List<Move>, take marked: List<Si
   }
 
   if not marked.all(knot => start.web.peg_count <= knot < start.web.ties.size) { return none }
-  if marked.all(knot => start.shape.is_near(goal.shape, knot, pole_reach)) { return none }
+  if marked.all(knot => start.shape.is_close_to(goal.shape, knot, pole_reach)) { return none }
   Puzzle { start, plan, goal, marked }
 }
 
@@ -57,7 +59,7 @@ pub fn Puzzle.is_over_pole(self, shape: Shape, knot: Int) -> Bool {
   // The 2 is the fifth of a pace that the player is promised.
   claim result == is_close(shape, @goal.shape, knot, 2)
 
-  shape.is_near(@goal.shape, knot, pole_reach)
+  shape.is_close_to(@goal.shape, knot, pole_reach)
 }
 
 pub fn Puzzle.is_solved_by(self, pitch: Pitch) -> Bool {
@@ -81,6 +83,7 @@ pub proof fn every_puzzle_is_solved_by_its_plan(puzzle: Puzzle) {
   claim puzzle.start.after(puzzle.plan) is some(end) and covers_poles(puzzle, end.shape)
   claim puzzle.plan.size > 0
 
+  // With no moves, the goal would have the start's shape, so the puzzle would start solved.
   if puzzle.plan.is_empty() { move_order_never_matters(puzzle.start, puzzle.goal) }
 }
 

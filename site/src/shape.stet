@@ -24,7 +24,7 @@ pub spec fn is_close(shape: Shape, other: Shape, point: Int, tenths: Size) -> Bo
 }
 
 // Whether a point is within so many tenths of a pace of where another shape of the same web has it.
-pub fn Shape.is_near(self, other: Shape, point: Int, tenths: Size) -> Bool {
+pub fn Shape.is_close_to(self, other: Shape, point: Int, tenths: Size) -> Bool {
   claim result == is_close(self, other, point, tenths)
 
   is_within(@xs[point] - other.xs[point], @ys[point] - other.ys[point], tenths * @tenth)

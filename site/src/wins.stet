@@ -7,7 +7,7 @@ import ./field { Hole, columns, rows }
 import ./pitch { Pitch, has_one_shape, is_same_canopy }
 import ./puzzle { Puzzle, covers_poles, pole_reach }
 import ./wins_proofs {
-  changes, fewer_in_a_prefix, is_candidate, is_near, is_placing, offset, wins_along_each_axis,
+  changes, fewer_in_a_prefix, is_candidate, is_lined_up, is_placing, offset, wins_along_each_axis,
 }
 
 // Every layout that can stand, solves the puzzle, and differs from `from` in at most `moves` pegs.
@@ -150,7 +150,7 @@ fn is_in_range(puzzle: Puzzle, knot: Size, placed: [Int], goal: [Int], extent: I
     if is_placing(places, goal.size, extent)
         and placed.size <= places.size
         and places[..placed.size] == placed
-        and is_near(puzzle, knot, places, goal) {
+        and is_lined_up(puzzle, knot, places, goal) {
       result
     }
   }

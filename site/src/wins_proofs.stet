@@ -22,7 +22,9 @@ pub spec fn offset(web: Web, knot: Int, places: [Int], goal: [Int], count: Int) 
     + pull(web, count - 1, knot) * (place(places, count - 1) - place(goal, count - 1))
 }
 
-pub spec fn is_near(puzzle: Puzzle, knot: Int, places: [Int], goal: [Int]) -> Bool {
+// Along just one axis, the knot is within reach of its pole. A knot that's over its pole is lined
+// up along both, but that isn't enough to be over it.
+pub spec fn is_lined_up(puzzle: Puzzle, knot: Int, places: [Int], goal: [Int]) -> Bool {
   web = puzzle.start.web
   -pole_reach * web.scale
     <= 10 * offset(web, knot, places, goal, goal.size)
@@ -43,7 +45,7 @@ pub spec fn is_candidate(
 ) -> Bool {
   is_placing(places, goal.size, extent)
     and changes(places, from, from.size) <= moves
-    and every knot in puzzle.marked { is_near(puzzle, knot, places, goal) }
+    and every knot in puzzle.marked { is_lined_up(puzzle, knot, places, goal) }
 }
 
 pub proof fn fewer_in_a_prefix(places: [Int], prefix: [Int], from: [Int], count: Int, all: Int) {
@@ -80,12 +82,12 @@ proof fn offset_is_difference(
   }
 }
 
-proof fn is_near_along_each_axis(puzzle: Puzzle, end: Pitch, knot: Size) {
+proof fn lines_up_along_each_axis(puzzle: Puzzle, end: Pitch, knot: Size) {
   require is_same_canopy(end, puzzle.start)
     and covers_poles(puzzle, end.shape)
     and puzzle.marked.has(knot)
-  claim is_near(puzzle, knot, columns_of(end.pegs), columns_of(puzzle.goal.pegs))
-  claim is_near(puzzle, knot, rows_of(end.pegs), rows_of(puzzle.goal.pegs))
+  claim is_lined_up(puzzle, knot, columns_of(end.pegs), columns_of(puzzle.goal.pegs))
+  claim is_lined_up(puzzle, knot, rows_of(end.pegs), rows_of(puzzle.goal.pegs))
 
   (web, goal) = (end.web, puzzle.goal)
   (xs, goal_xs) = (end.pegs.map(hole => hole.x * 10), goal.pegs.map(hole => hole.x * 10))
@@ -133,9 +135,9 @@ pub proof fn wins_along_each_axis(puzzle: Puzzle, end: Pitch, from: [Hole], move
   )
 
   prove every knot in puzzle.marked {
-    is_near(puzzle, knot, columns_of(end.pegs), columns_of(puzzle.goal.pegs))
-      and is_near(puzzle, knot, rows_of(end.pegs), rows_of(puzzle.goal.pegs))
+    is_lined_up(puzzle, knot, columns_of(end.pegs), columns_of(puzzle.goal.pegs))
+      and is_lined_up(puzzle, knot, rows_of(end.pegs), rows_of(puzzle.goal.pegs))
   } by {
-    is_near_along_each_axis(puzzle, end, knot)
+    lines_up_along_each_axis(puzzle, end, knot)
   }
 }
