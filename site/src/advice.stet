@@ -153,6 +153,7 @@ fn campers_route(puzzle: Puzzle, pitch: Pitch) -> List<Move>? {
   proof has_one_shape(pitch)
   spec var moves = 0
   while not latest.is_empty() {
+    // The search has seen the layout that it began at, and none that wins.
     invariant moves >= 0 and seen.has(pitch.pegs) and none_solves(puzzle, pitch, seen)
     invariant are_routes(pitch, choices, moves, latest)
 
@@ -163,6 +164,8 @@ fn campers_route(puzzle: Puzzle, pitch: Pitch) -> List<Move>? {
     var further = List<(Pitch, List<Move>)>()
     for i, entry in latest {
       invariant are_routes(pitch, choices, moves + 1, further)
+
+      // Each new layout waits its turn in `further`.
       invariant every layout in seen {
         before.has(layout) or any waiting in further { waiting.0.pegs == layout }
       }
@@ -171,7 +174,7 @@ fn campers_route(puzzle: Puzzle, pitch: Pitch) -> List<Move>? {
       for at, move in choices {
         invariant (every layout in before { seen.has(layout) }) and none_solves(puzzle, pitch, seen)
 
-        // Each new layout waits its turn in `further`. Without this, the proof takes a long search.
+        // This repeats the outer loop's invariant, which spares the prover a long search.
         invariant every layout in seen {
           before.has(layout) or any waiting in further { waiting.0.pegs == layout }
         }

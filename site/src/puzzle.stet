@@ -47,6 +47,7 @@ pub fn Puzzle.set(take start: Pitch, take plan: List<Move>, take marked: List<Si
   prove every end: Pitch {
     if leads_to(start, plan, end) { end.shape == goal.shape }
   } by {
+    // The two have the same pegs and wind.
     move_order_never_matters(end, goal)
   }
 
