@@ -150,6 +150,8 @@ fn campers_route(puzzle: Puzzle, pitch: Pitch) -> List<Move>? {
   choices = campers_moves(puzzle)
   var seen = Set<List<Hole>>(), latest: List<(Pitch, List<Move>)> = [(pitch, [])]
   seen.add(pitch.pegs)
+
+  // This pitch doesn't win, so nor does any other with the same pegs.
   proof has_one_shape(pitch)
   spec var moves = 0
   while not latest.is_empty() {
